@@ -1,8 +1,11 @@
 // What the tests of several modules share.
 import time
+import ./policy { Policy }
 import ./units { Date }
 
 // Tests count days from January 1, 2026, which is day 0.
 pub fn day(number: Int) -> Date {
   time.Date { year: 2026, month: 1, day: 1 }.plus_days(number) else panic("that's a date")
 }
+
+pub const firm = Policy { leak_limit_percent: 10, repair_days: 30, follow_up_days: 10 }

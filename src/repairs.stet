@@ -1,0 +1,62 @@
+// Follows one circuit's repair from the day that it opens, through its two tests, until it closes.
+pub module
+
+import time
+import ./events { Outcome, Test }
+import ./policy { Policy }
+import ./units { Date, days_after }
+
+// What an open repair needs next.
+pub type Step = work | initial_test | follow_up_test(due: time.Date)
+
+pub data Repair { opened: Date, deadline: time.Date, next: Step }
+
+// The last day on which the next step is on time.
+pub fn Repair.due(self) -> time.Date {
+  match @next {
+    :work | :initial_test => @deadline
+    :follow_up_test(due) => due
+  }
+}
+
+// Returns the repair that's already open, with its dates as they are, or else a new one.
+fn open_or_new(open: Repair?, policy: Policy, today: Date) -> Repair {
+  open else Repair { opened: today, deadline: days_after(today, policy.repair_days), next: :work }
+}
+
+// Each of the functions below takes the open repair, if there is one, and returns what it becomes.
+
+internal fn after_high_rate(open: Repair?, policy: Policy, today: Date) -> Repair {
+  claim if open is some(repair) { result == repair }
+
+  open_or_new(open, policy, today)
+}
+
+// Work opens a repair too. A technician usually mends a leak before recharging the circuit, so the
+// rate that calls for the repair is only known afterward, and the work has to count.
+internal fn after_work(open: Repair?, policy: Policy, today: Date) -> Repair {
+  Repair { ..open_or_new(open, policy, today), next: :initial_test }
+}
+
+internal fn after_test(
+  open: Repair?,
+  policy: Policy,
+  today: Date,
+  kind: Test,
+  outcome: Outcome,
+) -> Repair? {
+  // Any test that fails has found a leak, so it undoes whatever had passed.
+  if outcome is :failed {
+    return Repair { ..open_or_new(open, policy, today), next: :work }
+  }
+
+  repair = try open
+  match (repair.next, kind) {
+    (:initial_test, :initial) => Repair {
+      ..repair,
+      next: :follow_up_test(days_after(today, policy.follow_up_days)),
+    }
+    (:follow_up_test(_), :follow_up) => none
+    else => repair
+  }
+}

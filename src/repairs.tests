@@ -1,0 +1,45 @@
+import ./helpers { day, firm }
+
+// A repair that opened on day 0.
+fn needing(next: Step) -> Repair { Repair { opened: day(0), deadline: day(30), next } }
+
+fn any_step() -> Step {
+  each(Step.work, Step.initial_test, Step.follow_up_test(day(16)))
+}
+
+test "a repair closes after the work and both tests" {
+  opened = after_high_rate(none, firm, day(0))
+  expect opened == needing(:work) and opened.due() == day(30)
+
+  worked = after_work(opened, firm, day(5))
+  expect worked == needing(:initial_test) and worked.due() == day(30)
+
+  tested = after_test(worked, firm, day(6), :initial, :passed)
+  expect tested == needing(:follow_up_test(day(16))) and tested?.due() == day(16)
+  expect after_test(tested, firm, day(7), :follow_up, :passed) is none
+}
+
+test "a test that passes out of turn changes nothing" {
+  (next, kind) = each(
+    (Step.work, Test.initial),
+    (Step.work, Test.follow_up),
+    (Step.initial_test, Test.follow_up),
+    (Step.follow_up_test(day(16)), Test.initial),
+    (Step.follow_up_test(day(16)), Test.inspection),
+  )
+  expect after_test(needing(next), firm, day(9), kind, :passed) == needing(next)
+  expect after_test(none, firm, day(9), kind, :passed) is none
+}
+
+test "a failed test calls for new work, by the first deadline" {
+  expect after_test(needing(any_step()), firm, day(9), each(Test.all), :failed) == needing(:work)
+}
+
+test "more work has to be tested from the start" {
+  expect after_work(needing(any_step()), firm, day(9)) == needing(:initial_test)
+}
+
+test "work or a failed test opens a repair if none is open" {
+  expect after_work(none, firm, day(0)) == needing(:initial_test)
+  expect after_test(none, firm, day(0), each(Test.all), :failed) == needing(:work)
+}
