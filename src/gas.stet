@@ -14,6 +14,8 @@ pub type Ledger {
   losses: List<Loss> = [],
 }
 
+pub fn Ledger.new() -> Ledger { Ledger {} }
+
 // The leakage of the 365 days that end with `day`, as `add` defines it.
 pub spec fn Ledger.year_total(self, day: Date) -> Int { counted(@losses, day) }
 

@@ -1,0 +1,207 @@
+// One cooling circuit: record its log an entry at a time, and ask for its standing.
+pub module
+
+import time
+import ./events { Event, Outcome, Test }
+import ./gas
+import ./policy { Policy }
+import ./repairs { Repair }
+import ./units { Date, Grams, Percent, share_of }
+
+// Far beyond any real log. Past it, a rate could overflow.
+const max_grams_in_year = 100_000_000_000_000
+
+// Why an entry or a question was rejected. Each means that the log is wrong, and not that a
+// technician did something wrong.
+pub type Problem = too_early(earliest: Date) | more_than_it_holds(room: Int) | too_much_gas
+
+Problem is Shown {
+  fn text(self) -> Text {
+    match self {
+      :too_early(earliest) => "the circuit's record takes no date before {earliest}"
+      :more_than_it_holds(room) =>
+        "more gas was recovered than the {room} g that the circuit could hold"
+      :too_much_gas => "more than {max_grams_in_year.with_commas()} g was added in a year"
+    }
+  }
+}
+
+pub type Circuit {
+  pub readonly policy: Policy,
+  pub readonly capacity: Grams,
+  // The date of the latest entry, or else the one on which the record began.
+  pub readonly latest: Date,
+  pub readonly repair: Repair? = none,
+  // Whether the rate has gone over the limit, with no repair closed since.
+  is_over_limit: Bool = false,
+  gas: gas.Ledger = gas.Ledger(),
+  // The leakage since the last repair that ended a spell over the limit.
+  unrepaired_grams: Size = 0,
+}
+  claim if @is_over_limit { @repair is not none }
+  claim @gas.held <= @capacity
+
+// What the next technician needs to know.
+pub data Standing {
+  leaked_in_year: Size,
+  yearly_rate: Percent,
+  // The part of the yearly rate that no repair has answered yet. This is held against the limit.
+  unrepaired_rate: Percent,
+  // Recovered gas that can go back without counting as leakage.
+  held: Size,
+  repair: Repair?,
+}
+
+// Begins the record of a circuit that's fully charged on `since`.
+pub fn Circuit.new(policy: Policy, capacity: Grams, since: Date) -> Circuit {
+  Circuit { policy, capacity, latest: since }
+}
+
+// Records one entry. Entries come in order of date, and those of one day in the order they
+// happened.
+pub fn Circuit.record(edit self, date: Date, event: Event) fails Problem {
+  claim if fails { identical(self, old self) }
+  claim fails == (old self).is_impossible(date, event)
+
+  // Only gas beyond what was recovered is leakage, and it counts for 365 days.
+  spec leaked = if event is :added(grams) { max(grams - old @gas.held, 0) } else { 0 }
+
+  claim if succeeds {
+    @gas.held == match event {
+      :added(grams) => max(old @gas.held - grams, 0)
+      :recovered(grams) => old @gas.held + grams
+      else => old @gas.held
+    }
+  }
+
+  claim every day: Date {
+    if succeeds and time.days_between(date, day) >= 0 {
+      @gas.year_total(day)
+        == (old self).gas.year_total(day)
+          + if time.days_between(date, day) < 365 { leaked } else { 0 }
+    }
+  }
+
+  // Leakage is held against the limit until the repair that it called for has closed.
+  claim if succeeds {
+    @unrepaired_grams
+      == if old @is_over_limit and @repair is none { 0 } else { old @unrepaired_grams + leaked }
+  }
+
+  // Gas opens a repair exactly when it takes the rate over the limit.
+  claim if succeeds {
+    @is_over_limit
+      == ((leaked > 0 and @leaks_over_limit(date)) or (old @is_over_limit and @repair is not none))
+  }
+
+  claim if succeeds and old @repair is none and event is :added(_) | :recovered(_) {
+    (@repair is not none) == (leaked > 0 and @leaks_over_limit(date))
+  }
+
+  // A new repair has the firm's deadline, and keeps it. Gas changes nothing about an open one.
+  claim if old @repair is none and @repair is some(repair) {
+    time.days_between(date, repair.deadline) == @policy.repair_days
+  }
+
+  claim if old @repair is some(open) and @repair is some(repair) {
+    repair.deadline == open.deadline
+  }
+
+  claim if old @repair is not none and event is :added(_) | :recovered(_) { @repair == old @repair }
+
+  // The only way to close a repair is the work, then the initial test, then the follow-up test.
+  spec before = (old @repair)?.next
+
+  claim if succeeds {
+    after = @repair?.next
+    match event {
+      :repaired => after is some(:initial_test)
+      :tested(_, :failed) => after is some(:work)
+      :tested(:initial, :passed) if before is some(:initial_test) => after
+          is some(:follow_up_test(due))
+        and time.days_between(date, due) == @policy.follow_up_days
+      :tested(:follow_up, :passed) if before is some(:follow_up_test(_)) => after is none
+      else => after == before or (before is none and after is some(:work))
+    }
+  }
+
+  @check(date, event)
+  @latest = date
+  match event {
+    :added(grams) => @add_gas(date, grams)
+    :recovered(grams) => @gas.recover(grams)
+    :repaired => @repair = repairs.after_work(@repair, @policy, date)
+    :tested(kind, outcome) => @record_test(date, kind, outcome)
+  }
+}
+
+spec fn Circuit.is_impossible(self, date: Date, event: Event) -> Bool {
+  date < @latest
+    or (event is :recovered(grams) and @gas.held + grams > @capacity)
+    or (event is :added(grams) and @gas.year_total(date) + grams > max_grams_in_year)
+}
+
+// The comparison is exact, with no rounding. A Percent's units are hundredths of a percent.
+spec fn Circuit.leaks_over_limit(self, date: Date) -> Bool {
+  min(@gas.year_total(date), @unrepaired_grams) * 10_000
+    > @policy.leak_limit_percent.units * @capacity
+}
+
+fn Circuit.check(self, date: Date, event: Event) {
+  if date < @latest { fail Problem.too_early(@latest) }
+
+  // A slip of the pen here would hide that much leakage later.
+  room = @capacity - @gas.held
+  if event is :recovered(grams) and grams > room { fail Problem.more_than_it_holds(room) }
+  if event is :added(grams) and @gas.leaked_in_year(date) + grams > max_grams_in_year {
+    fail Problem.too_much_gas
+  }
+}
+
+fn Circuit.add_gas(edit self, date: Date, grams: Grams) {
+  leaked = @gas.add(date, grams)
+  if leaked == 0 { return }
+
+  @unrepaired_grams += leaked
+  if @unrepaired_rate(date) > @policy.leak_limit_percent {
+    @repair = repairs.after_high_rate(@repair, @policy, date)
+    @is_over_limit = true
+  }
+}
+
+fn Circuit.record_test(edit self, date: Date, kind: Test, outcome: Outcome) {
+  @repair = repairs.after_test(@repair, @policy, date, kind, outcome)
+
+  // Other repairs don't restart the count, or a series of small ones could hide any leak.
+  if @repair is none and @is_over_limit {
+    @is_over_limit = false
+    @unrepaired_grams = 0
+  }
+}
+
+fn Circuit.unrepaired_rate(self, today: Date) -> Percent {
+  // Both are the leakage since some moment, so the smaller is the one since the later moment.
+  share_of(@capacity, min(@gas.leaked_in_year(today), @unrepaired_grams))
+}
+
+// Returns the standing on `today`, which can't be before the latest entry.
+pub fn Circuit.standing(self, today: Date) -> Standing fails Problem {
+  claim fails == (today < @latest)
+  claim if succeeds {
+    result.leaked_in_year == @gas.year_total(today)
+      and result.yearly_rate == share_of(@capacity, result.leaked_in_year)
+      and result.held == @gas.held
+      and result.repair == @repair
+  }
+
+  if today < @latest { fail Problem.too_early(@latest) }
+
+  leaked_in_year = @gas.leaked_in_year(today)
+  Standing {
+    leaked_in_year,
+    yearly_rate: share_of(@capacity, leaked_in_year),
+    unrepaired_rate: @unrepaired_rate(today),
+    held: @gas.held,
+    repair: @repair,
+  }
+}

@@ -1,0 +1,83 @@
+import ./helpers { day, firm }
+
+// A circuit of 10 kg, whose limit is 1,000 g a year, after these entries.
+fn after(log: [(Int, Event)]) -> Circuit {
+  var circuit = Circuit.new(firm, 10_000, day(0))
+  for (number, event) in log { circuit.record(day(number), event) }
+  circuit
+}
+
+fn Circuit.repair_fully(edit self, number: Int) {
+  @record(day(number), :repaired)
+  @record(day(number), :tested(:initial, :passed))
+  @record(day(number), :tested(:follow_up, :passed))
+}
+
+test "small top-ups add up, and one gram over the limit opens a repair" {
+  var circuit = after([(0, :added(400)), (100, :added(600))])
+  expect circuit.standing(day(100)).yearly_rate == 10 and circuit.repair is none
+
+  circuit.record(day(364), :added(1))
+  expect circuit.standing(day(364)).yearly_rate == 10.01
+  expect circuit.repair == Repair { opened: day(364), deadline: day(394), next: :work }
+}
+
+test "top-ups a year apart don't add up" {
+  expect after([(0, :added(1000)), (365, :added(1000))]).repair is none
+}
+
+test "a whole charge that's put back opens nothing" {
+  circuit = after([(0, :recovered(10_000)), (3, :added(10_000))])
+  expect circuit.standing(day(3)).leaked_in_year == 0 and circuit.repair is none
+}
+
+test "another refill leaves the deadline alone" {
+  circuit = after([(0, :added(2000)), (each(0, 29, 31, 900), :added(2000))])
+  expect circuit.repair?.deadline == day(30)
+}
+
+test "a repair stays open after its leakage is a year old" {
+  standing = after([(0, :added(2000))]).standing(day(400))
+  expect standing.yearly_rate == 0 and standing.repair?.deadline == day(30)
+}
+
+test "work counts even if the recharge that shows the rate comes after it" {
+  circuit = after([
+    (0, :recovered(7000)),
+    (0, :repaired),
+    (0, :tested(:initial, :passed)),
+    (0, :added(10_000)),
+    (2, :tested(:follow_up, :passed)),
+  ])
+  standing = circuit.standing(day(2))
+  expect standing.repair is none and standing.yearly_rate == 30 and standing.unrepaired_rate == 0
+}
+
+test "a leak that was repaired isn't held against the limit again" {
+  var circuit = after([(0, :added(2000))])
+  circuit.repair_fully(0)
+  circuit.record(day(0), :added(1000))
+  standing = circuit.standing(day(0))
+  expect standing.repair is none and standing.yearly_rate == 30 and standing.unrepaired_rate == 10
+}
+
+test "a repair below the limit doesn't restart the count" {
+  var circuit = after([(0, :added(900))])
+  circuit.repair_fully(1)
+  circuit.record(day(2), :added(900))
+  expect circuit.repair?.opened == day(2)
+}
+
+test "an impossible entry is rejected" {
+  var circuit = after([(5, :recovered(9000))])
+  expect circuit.record(day(4), :repaired) fails :too_early(_)
+  expect circuit.standing(day(4)) fails :too_early(_)
+  expect circuit.record(day(5), :recovered(1001)) fails :more_than_it_holds(1000)
+}
+
+test "the largest yearly leakage has a rate, and a gram more is rejected" {
+  var circuit = Circuit.new(firm, 1, day(0))
+  for _ in 0..100_000 { circuit.record(day(0), :added(1_000_000_000)) }
+  expect circuit.standing(day(0)).yearly_rate == 10_000_000_000_000_000
+  expect circuit.record(day(0), :added(1)) fails :too_much_gas
+}
