@@ -26,6 +26,13 @@ Problem is Shown {
   }
 }
 
+// Why no new gas may be added. Putting back the circuit's own recovered gas isn't a refill.
+pub type Ban = repair_overdue
+
+// Something that happened but shouldn't have. It stays in the record, since the log is of facts.
+pub type Lapse = banned_refill(grams: Size, Ban) | test_out_of_turn(Test)
+pub data Finding { date: Date, lapse: Lapse }
+
 pub type Circuit {
   pub readonly policy: Policy,
   pub readonly capacity: Grams,
@@ -37,12 +44,15 @@ pub type Circuit {
   gas: gas.Ledger = gas.Ledger(),
   // The leakage since the last repair that ended a spell over the limit.
   unrepaired_grams: Size = 0,
+  findings: List<Finding> = [],
 }
   claim if @is_over_limit { @repair is not none }
   claim @gas.held <= @capacity
 
 // What the next technician needs to know.
 pub data Standing {
+  // This is none if a refill is allowed.
+  ban: Ban?,
   leaked_in_year: Size,
   yearly_rate: Percent,
   // The part of the yearly rate that no repair has answered yet. This is held against the limit.
@@ -50,6 +60,7 @@ pub data Standing {
   // Recovered gas that can go back without counting as leakage.
   held: Size,
   repair: Repair?,
+  findings: List<Finding>,
 }
 
 // Begins the record of a circuit that's fully charged on `since`.
@@ -162,6 +173,10 @@ fn Circuit.add_gas(edit self, date: Date, grams: Grams) {
   leaked = @gas.add(date, grams)
   if leaked == 0 { return }
 
+  if @ban(date) is some(ban) {
+    @findings.push(Finding { date, lapse: :banned_refill(leaked, ban) })
+  }
+
   @unrepaired_grams += leaked
   if @unrepaired_rate(date) > @policy.leak_limit_percent {
     @repair = repairs.after_high_rate(@repair, @policy, date)
@@ -170,7 +185,12 @@ fn Circuit.add_gas(edit self, date: Date, grams: Grams) {
 }
 
 fn Circuit.record_test(edit self, date: Date, kind: Test, outcome: Outcome) {
-  @repair = repairs.after_test(@repair, @policy, date, kind, outcome)
+  repair = repairs.after_test(@repair, @policy, date, kind, outcome)
+  if repair == @repair and outcome is :passed and kind is not :inspection {
+    @findings.push(Finding { date, lapse: :test_out_of_turn(kind) })
+  }
+
+  @repair = repair
 
   // Other repairs don't restart the count, or a series of small ones could hide any leak.
   if @repair is none and @is_over_limit {
@@ -184,6 +204,14 @@ fn Circuit.unrepaired_rate(self, today: Date) -> Percent {
   share_of(@capacity, min(@gas.leaked_in_year(today), @unrepaired_grams))
 }
 
+fn Circuit.ban(self, today: Date) -> Ban? {
+  if @repair is some(repair) and today > repair.due() { :repair_overdue } else { none }
+}
+
+spec fn is_overdue(repair: Repair, today: Date) -> Bool {
+  if repair.next is :follow_up_test(due) { today > due } else { today > repair.deadline }
+}
+
 // Returns the standing on `today`, which can't be before the latest entry.
 pub fn Circuit.standing(self, today: Date) -> Standing fails Problem {
   claim fails == (today < @latest)
@@ -194,14 +222,21 @@ pub fn Circuit.standing(self, today: Date) -> Standing fails Problem {
       and result.repair == @repair
   }
 
+  // A refill is allowed exactly when nothing is overdue.
+  claim if succeeds {
+    (result.ban is none) == not (@repair is some(repair) and is_overdue(repair, today))
+  }
+
   if today < @latest { fail Problem.too_early(@latest) }
 
   leaked_in_year = @gas.leaked_in_year(today)
   Standing {
+    ban: @ban(today),
     leaked_in_year,
     yearly_rate: share_of(@capacity, leaked_in_year),
     unrepaired_rate: @unrepaired_rate(today),
     held: @gas.held,
     repair: @repair,
+    findings: @findings,
   }
 }

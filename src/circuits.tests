@@ -81,3 +81,37 @@ test "the largest yearly leakage has a rate, and a gram more is rejected" {
   expect circuit.standing(day(0)).yearly_rate == 10_000_000_000_000_000
   expect circuit.record(day(0), :added(1)) fails :too_much_gas
 }
+
+test "a refill is allowed up to the deadline, and not after it" {
+  circuit = after([(0, :added(2000)), (1, :repaired)])
+  expect circuit.standing(day(30)).ban is none
+  expect circuit.standing(day(31)).ban == :repair_overdue
+}
+
+test "a late repair may be recharged for its follow-up test, until that's overdue too" {
+  var circuit = after([(0, :added(2000)), (50, :repaired), (50, :tested(:initial, :passed))])
+  expect circuit.standing(day(60)).ban is none
+  expect circuit.standing(day(61)).ban == :repair_overdue
+
+  circuit.record(day(70), :tested(:follow_up, :passed))
+  expect circuit.standing(day(70)).ban is none
+}
+
+test "a banned refill still counts, and is reported without the gas that was put back" {
+  standing = after([(0, :added(2000)), (40, :recovered(500)), (40, :added(300)), (41, :added(900))])
+    .standing(day(41))
+  expect standing.leaked_in_year == 2700
+  expect standing.findings
+    == [Finding { date: day(41), lapse: :banned_refill(700, :repair_overdue) }]
+}
+
+test "tests in the wrong order don't close a repair, and the early one is reported" {
+  standing = after([
+    (0, :added(2000)),
+    (1, :repaired),
+    (1, :tested(:follow_up, :passed)),
+    (1, :tested(:initial, :passed)),
+  ]).standing(day(1))
+  expect standing.repair?.next == :follow_up_test(day(11))
+  expect standing.findings == [Finding { date: day(1), lapse: :test_out_of_turn(:follow_up) }]
+}
