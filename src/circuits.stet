@@ -4,6 +4,7 @@ pub module
 import time
 import ./events { Event, Outcome, Test }
 import ./gas
+import ./inspections { Schedule }
 import ./policy { Policy }
 import ./repairs { Repair }
 import ./units { Date, Grams, Percent, share_of }
@@ -39,6 +40,7 @@ pub type Circuit {
   // The date of the latest entry, or else the one on which the record began.
   pub readonly latest: Date,
   pub readonly repair: Repair? = none,
+  pub readonly schedule: Schedule,
   // Whether the rate has gone over the limit, with no repair closed since.
   is_over_limit: Bool = false,
   gas: gas.Ledger = gas.Ledger(),
@@ -47,6 +49,10 @@ pub type Circuit {
   findings: List<Finding> = [],
 }
   claim if @is_over_limit { @repair is not none }
+  claim if @is_over_limit { @schedule.regime is not :normal }
+  claim if @schedule.regime is not :normal {
+    (@schedule.regime is :extra_during_repair) == (@repair is not none)
+  }
   claim @gas.held <= @capacity
 
 // What the next technician needs to know.
@@ -60,12 +66,13 @@ pub data Standing {
   // Recovered gas that can go back without counting as leakage.
   held: Size,
   repair: Repair?,
+  schedule: Schedule,
   findings: List<Finding>,
 }
 
 // Begins the record of a circuit that's fully charged on `since`.
 pub fn Circuit.new(policy: Policy, capacity: Grams, since: Date) -> Circuit {
-  Circuit { policy, capacity, latest: since }
+  Circuit { policy, capacity, latest: since, schedule: Schedule(policy, since) }
 }
 
 // Records one entry. Entries come in order of date, and those of one day in the order they
@@ -136,12 +143,30 @@ pub fn Circuit.record(edit self, date: Date, event: Event) fails Problem {
     }
   }
 
+  // Extra inspections end only when one passes, a whole quiet period after the last repair closed.
+  spec regime = old @schedule.regime
+
+  claim if succeeds and regime is not :normal {
+    (@schedule.regime is :normal)
+      == (regime is :extra_after_repair(end)
+        and date >= end
+        and event is :tested(:inspection, :passed))
+  }
+
+  claim if @schedule.regime is :extra_after_repair(end) {
+    @schedule.regime == regime
+      or (regime is :extra_during_repair and time.days_between(date, end) == @policy.quiet_days)
+  }
+
+  // Nothing but an inspection puts off the next one.
+  claim event is :tested(:inspection, _) or @schedule.due <= old @schedule.due
+
   @check(date, event)
   @latest = date
   match event {
     :added(grams) => @add_gas(date, grams)
     :recovered(grams) => @gas.recover(grams)
-    :repaired => @repair = repairs.after_work(@repair, @policy, date)
+    :repaired => @record_work(date)
     :tested(kind, outcome) => @record_test(date, kind, outcome)
   }
 }
@@ -181,7 +206,13 @@ fn Circuit.add_gas(edit self, date: Date, grams: Grams) {
   if @unrepaired_rate(date) > @policy.leak_limit_percent {
     @repair = repairs.after_high_rate(@repair, @policy, date)
     @is_over_limit = true
+    @schedule.start_extra(@policy, date)
   }
+}
+
+fn Circuit.record_work(edit self, date: Date) {
+  @repair = repairs.after_work(@repair, @policy, date)
+  @schedule.follow_repair(@policy, date, is_open: true)
 }
 
 fn Circuit.record_test(edit self, date: Date, kind: Test, outcome: Outcome) {
@@ -191,6 +222,8 @@ fn Circuit.record_test(edit self, date: Date, kind: Test, outcome: Outcome) {
   }
 
   @repair = repair
+  @schedule.follow_repair(@policy, date, is_open: @repair is not none)
+  if kind is :inspection { @schedule.inspect(@policy, date, outcome) }
 
   // Other repairs don't restart the count, or a series of small ones could hide any leak.
   if @repair is none and @is_over_limit {
@@ -220,6 +253,7 @@ pub fn Circuit.standing(self, today: Date) -> Standing fails Problem {
       and result.yearly_rate == share_of(@capacity, result.leaked_in_year)
       and result.held == @gas.held
       and result.repair == @repair
+      and result.schedule == @schedule
   }
 
   // A refill is allowed exactly when nothing is overdue.
@@ -237,6 +271,7 @@ pub fn Circuit.standing(self, today: Date) -> Standing fails Problem {
     unrepaired_rate: @unrepaired_rate(today),
     held: @gas.held,
     repair: @repair,
+    schedule: @schedule,
     findings: @findings,
   }
 }

@@ -115,3 +115,47 @@ test "tests in the wrong order don't close a repair, and the early one is report
   expect standing.repair?.next == :follow_up_test(day(11))
   expect standing.findings == [Finding { date: day(1), lapse: :test_out_of_turn(:follow_up) }]
 }
+
+// Goes over the limit on day 0 and is repaired on day 10, so its quiet period ends on day 190.
+fn repaired_leaker() -> Circuit {
+  var circuit = after([(0, :added(2000))])
+  circuit.repair_fully(10)
+  circuit
+}
+
+test "normal inspections are a year apart" {
+  expect after([]).schedule == Schedule { regime: :normal, due: day(365) }
+  expect after([(300, :tested(:inspection, each(Outcome.all)))]).schedule
+    == Schedule { regime: :normal, due: day(665) }
+}
+
+test "a high rate brings the next inspection forward, and never puts it off" {
+  expect after([(10, :added(2000)), (50, :added(2000))]).schedule
+    == Schedule { regime: :extra_during_repair, due: day(100) }
+  expect after([(360, :added(2000))]).schedule.due == day(365)
+}
+
+test "inspections return to normal when one passes after the quiet period" {
+  var circuit = repaired_leaker()
+  expect circuit.standing(day(900)).schedule
+    == Schedule { regime: :extra_after_repair(day(190)), due: day(90) }
+
+  circuit.record(day(189), :tested(:inspection, :passed))
+  expect circuit.schedule == Schedule { regime: :extra_after_repair(day(190)), due: day(279) }
+
+  circuit.record(day(190), :tested(:inspection, :passed))
+  expect circuit.schedule == Schedule { regime: :normal, due: day(555) }
+}
+
+test "a new leak starts the quiet period again" {
+  var circuit = repaired_leaker()
+  circuit.record(
+    day(200),
+    each(Event.added(1001), Event.tested(:inspection, :failed), Event.repaired),
+  )
+  circuit.record(day(201), :tested(:inspection, :passed))
+  expect circuit.schedule.regime == :extra_during_repair
+
+  circuit.repair_fully(210)
+  expect circuit.schedule.regime == :extra_after_repair(day(390))
+}

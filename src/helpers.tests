@@ -8,4 +8,11 @@ pub fn day(number: Int) -> Date {
   time.Date { year: 2026, month: 1, day: 1 }.plus_days(number) else panic("that's a date")
 }
 
-pub const firm = Policy { leak_limit_percent: 10, repair_days: 30, follow_up_days: 10 }
+pub const firm = Policy {
+  leak_limit_percent: 10,
+  repair_days: 30,
+  follow_up_days: 10,
+  inspection_days: 365,
+  extra_inspection_days: 90,
+  quiet_days: 180,
+}

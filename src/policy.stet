@@ -12,4 +12,11 @@ pub data Policy {
   repair_days: Days,
   // The follow-up test is due this long after the initial test passes.
   follow_up_days: Days,
+  // The time from one inspection to the next, normally and after a rate over the limit.
+  inspection_days: Days,
+  extra_inspection_days: Days,
+  // Extra inspections go on for at least this long after the repair closes.
+  quiet_days: Days,
 }
+  where extra_inspection_days <= inspection_days,
+    "extra_inspection_days can't be above inspection_days"
