@@ -7,6 +7,7 @@ import ./gas
 import ./inspections { Schedule }
 import ./policy { Policy }
 import ./repairs { Repair }
+import ./replacement { Outlook }
 import ./units { Date, Grams, Percent, share_of }
 
 // Far beyond any real log. Past it, a rate could overflow.
@@ -14,7 +15,11 @@ const max_grams_in_year = 100_000_000_000_000
 
 // Why an entry or a question was rejected. Each means that the log is wrong, and not that a
 // technician did something wrong.
-pub type Problem = too_early(earliest: Date) | more_than_it_holds(room: Int) | too_much_gas
+pub type Problem =
+  | too_early(earliest: Date)
+  | more_than_it_holds(room: Int)
+  | too_much_gas
+  | already_retired
 
 Problem is Shown {
   fn text(self) -> Text {
@@ -23,12 +28,13 @@ Problem is Shown {
       :more_than_it_holds(room) =>
         "more gas was recovered than the {room} g that the circuit could hold"
       :too_much_gas => "more than {max_grams_in_year.with_commas()} g was added in a year"
+      :already_retired => "the circuit is retired, so gas can only be recovered from it"
     }
   }
 }
 
 // Why no new gas may be added. Putting back the circuit's own recovered gas isn't a refill.
-pub type Ban = repair_overdue
+pub type Ban = retired | replacement_overdue | repair_overdue
 
 // Something that happened but shouldn't have. It stays in the record, since the log is of facts.
 pub type Lapse = banned_refill(grams: Size, Ban) | test_out_of_turn(Test)
@@ -41,11 +47,13 @@ pub type Circuit {
   pub readonly latest: Date,
   pub readonly repair: Repair? = none,
   pub readonly schedule: Schedule,
+  pub readonly is_retired: Bool = false,
   // Whether the rate has gone over the limit, with no repair closed since.
   is_over_limit: Bool = false,
   gas: gas.Ledger = gas.Ledger(),
   // The leakage since the last repair that ended a spell over the limit.
   unrepaired_grams: Size = 0,
+  history: replacement.History = replacement.History(),
   findings: List<Finding> = [],
 }
   claim if @is_over_limit { @repair is not none }
@@ -55,7 +63,8 @@ pub type Circuit {
   }
   claim @gas.held <= @capacity
 
-// What the next technician needs to know.
+// What the next technician needs to know. If `ban` is `:retired`, nothing is owed any more, and the
+// repair, schedule and outlook are only what the circuit was left with.
 pub data Standing {
   // This is none if a refill is allowed.
   ban: Ban?,
@@ -67,6 +76,7 @@ pub data Standing {
   held: Size,
   repair: Repair?,
   schedule: Schedule,
+  outlook: Outlook,
   findings: List<Finding>,
 }
 
@@ -161,6 +171,10 @@ pub fn Circuit.record(edit self, date: Date, event: Event) fails Problem {
   // Nothing but an inspection puts off the next one.
   claim event is :tested(:inspection, _) or @schedule.due <= old @schedule.due
 
+  // Nothing moves a replacement's deadline, or brings a retired circuit back.
+  claim if old @history.deadline is not none { @history.deadline == old @history.deadline }
+  claim @is_retired == (old @is_retired or (succeeds and event is :retired))
+
   @check(date, event)
   @latest = date
   match event {
@@ -168,11 +182,13 @@ pub fn Circuit.record(edit self, date: Date, event: Event) fails Problem {
     :recovered(grams) => @gas.recover(grams)
     :repaired => @record_work(date)
     :tested(kind, outcome) => @record_test(date, kind, outcome)
+    :retired => @is_retired = true
   }
 }
 
 spec fn Circuit.is_impossible(self, date: Date, event: Event) -> Bool {
   date < @latest
+    or (@is_retired and event is not :recovered(_))
     or (event is :recovered(grams) and @gas.held + grams > @capacity)
     or (event is :added(grams) and @gas.year_total(date) + grams > max_grams_in_year)
 }
@@ -185,6 +201,7 @@ spec fn Circuit.leaks_over_limit(self, date: Date) -> Bool {
 
 fn Circuit.check(self, date: Date, event: Event) {
   if date < @latest { fail Problem.too_early(@latest) }
+  if @is_retired and event is not :recovered(_) { fail Problem.already_retired }
 
   // A slip of the pen here would hide that much leakage later.
   room = @capacity - @gas.held
@@ -203,7 +220,9 @@ fn Circuit.add_gas(edit self, date: Date, grams: Grams) {
   }
 
   @unrepaired_grams += leaked
+  @history.record_rate(@policy, date, @yearly_rate(date))
   if @unrepaired_rate(date) > @policy.leak_limit_percent {
+    if not @is_over_limit { @history.record_leak(@policy, date) }
     @repair = repairs.after_high_rate(@repair, @policy, date)
     @is_over_limit = true
     @schedule.start_extra(@policy, date)
@@ -232,13 +251,20 @@ fn Circuit.record_test(edit self, date: Date, kind: Test, outcome: Outcome) {
   }
 }
 
+fn Circuit.yearly_rate(self, today: Date) -> Percent {
+  share_of(@capacity, @gas.leaked_in_year(today))
+}
+
 fn Circuit.unrepaired_rate(self, today: Date) -> Percent {
   // Both are the leakage since some moment, so the smaller is the one since the later moment.
   share_of(@capacity, min(@gas.leaked_in_year(today), @unrepaired_grams))
 }
 
 fn Circuit.ban(self, today: Date) -> Ban? {
-  if @repair is some(repair) and today > repair.due() { :repair_overdue } else { none }
+  if @is_retired { return :retired }
+  if @history.deadline is some(deadline) and today > deadline { return :replacement_overdue }
+  if @repair is some(repair) and today > repair.due() { return :repair_overdue }
+  none
 }
 
 spec fn is_overdue(repair: Repair, today: Date) -> Bool {
@@ -256,22 +282,29 @@ pub fn Circuit.standing(self, today: Date) -> Standing fails Problem {
       and result.schedule == @schedule
   }
 
-  // A refill is allowed exactly when nothing is overdue.
+  // A refill is allowed exactly when the circuit is in service and nothing is overdue.
   claim if succeeds {
-    (result.ban is none) == not (@repair is some(repair) and is_overdue(repair, today))
+    (result.ban is none)
+      == not (@is_retired
+        or (@history.deadline is some(deadline) and today > deadline)
+        or (@repair is some(repair) and is_overdue(repair, today)))
+  }
+
+  claim if succeeds and @history.deadline is some(deadline) {
+    result.outlook == :replace_by(deadline)
   }
 
   if today < @latest { fail Problem.too_early(@latest) }
 
-  leaked_in_year = @gas.leaked_in_year(today)
   Standing {
     ban: @ban(today),
-    leaked_in_year,
-    yearly_rate: share_of(@capacity, leaked_in_year),
+    leaked_in_year: @gas.leaked_in_year(today),
+    yearly_rate: @yearly_rate(today),
     unrepaired_rate: @unrepaired_rate(today),
     held: @gas.held,
     repair: @repair,
     schedule: @schedule,
+    outlook: @history.outlook(@policy, today),
     findings: @findings,
   }
 }

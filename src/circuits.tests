@@ -159,3 +159,46 @@ test "a new leak starts the quiet period again" {
   circuit.repair_fully(210)
   expect circuit.schedule.regime == :extra_after_repair(day(390))
 }
+
+// A circuit that went over its limit on each of these days, and was repaired at once.
+fn leaking_on(numbers: [Int]) -> Circuit {
+  var circuit = after([])
+  for number in numbers {
+    circuit.record(day(number), :added(2000))
+    circuit.repair_fully(number)
+  }
+
+  circuit
+}
+
+test "the second leak calls for a plan, which lapses, and the third sets a deadline" {
+  expect leaking_on([0]).standing(day(0)).outlook == :keep
+  expect leaking_on([0, 100]).standing(day(729)).outlook == :plan_replacement
+  expect leaking_on([0, 100]).standing(day(730)).outlook == :keep
+  expect leaking_on([0, 100, 729]).standing(day(729)).outlook == :replace_by(day(1094))
+  expect leaking_on([0, 100, 730]).standing(day(730)).outlook == :plan_replacement
+}
+
+test "refills under one repair are one leak, until the loss is chronic" {
+  var circuit = after([(0, :added(5000)), (1, :added(5000)), (2, :added(2500))])
+  expect circuit.standing(day(2)).outlook == :keep
+
+  circuit.record(day(3), :added(1))
+  expect circuit.standing(day(3)).outlook == :replace_by(day(368))
+}
+
+test "later leaks and repairs don't move a replacement, and refills stop when it's overdue" {
+  circuit = leaking_on([0, 1, 2, 300])
+  expect circuit.standing(day(367)).ban is none
+  expect circuit.standing(day(368)).ban == :replacement_overdue
+  expect circuit.standing(day(5000)).outlook == :replace_by(day(367))
+}
+
+test "a retired circuit can only be emptied, and retiring it closes no repair" {
+  var circuit = after([(0, :added(2000)), (1, :retired), (2, :recovered(8000))])
+  expect circuit.standing(day(2)).ban == :retired and circuit.repair is not none
+  expect circuit.record(
+    day(3),
+    each(Event.added(1), Event.repaired, Event.retired),
+  ) fails :already_retired
+}

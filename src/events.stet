@@ -7,4 +7,4 @@ import ./units { Grams }
 // normal running. An inspection is a scheduled search for leaks.
 pub type Test = initial | follow_up | inspection
 pub type Outcome = passed | failed
-pub type Event = added(Grams) | recovered(Grams) | repaired | tested(Test, Outcome)
+pub type Event = added(Grams) | recovered(Grams) | repaired | tested(Test, Outcome) | retired

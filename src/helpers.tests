@@ -15,4 +15,9 @@ pub const firm = Policy {
   inspection_days: 365,
   extra_inspection_days: 90,
   quiet_days: 180,
+  plan_after_leaks: 2,
+  replace_after_leaks: 3,
+  repeat_days: 730,
+  chronic_percent: 125,
+  replacement_days: 365,
 }
