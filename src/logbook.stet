@@ -1,0 +1,77 @@
+// Reads a log from CSV, with the columns date, circuit, event and grams. Other columns are skipped.
+pub module
+
+import csv
+import ./events { Event }
+import ./fleet { Entry, Name }
+import ./units { Date, Grams }
+
+// `lines` has the line that each entry came from, for messages.
+pub data Logbook { entries: List<Entry>, lines: List<Size> }
+
+pub type BadRow = needs_grams(line: Size) | takes_no_grams(line: Size) | missing_column(Text)
+
+BadRow is Shown {
+  fn text(self) -> Text {
+    match self {
+      :needs_grams(line) => "line {line}: gas that's added or recovered needs its grams"
+      :takes_no_grams(line) => "line {line}: only gas that's added or recovered has grams"
+      :missing_column(name) => "the header has no column called {name}"
+    }
+  }
+}
+
+type Word =
+  | added
+  | recovered
+  | repaired
+  | initial_passed
+  | initial_failed
+  | follow_up_passed
+  | follow_up_failed
+  | inspection_passed
+  | inspection_failed
+  | retired
+
+data Row { date: Date, circuit: Name, event: Word, grams: Grams? }
+
+Row is csv.Csv
+
+pub fn parse(text: Str) -> Logbook fails BadRow | csv.ParseError | csv.RecordError {
+  var reader = csv.named_reader(text, ',')
+
+  // Without this, an empty file or a lone entry with no header would pass for a clean log.
+  for name in ["date", "circuit", "event", "grams"] {
+    if not reader.names.any(found => found.trim() == name) { fail BadRow.missing_column(name) }
+  }
+
+  var logbook = Logbook { entries: [], lines: [] }
+  while reader.next() {
+    row = reader.decode<Row>(csv.RecordOptions { trim_cells: true })
+    event = event_of(row, reader.line)
+    logbook.entries.push(Entry { date: row.date, circuit: row.circuit, event })
+    logbook.lines.push(reader.line)
+  }
+
+  logbook
+}
+
+fn event_of(row: Row, line: Size) -> Event {
+  // Grams on a repair are probably a top-up, which would otherwise go uncounted.
+  if row.grams is not none and row.event is not :added | :recovered {
+    fail BadRow.takes_no_grams(line)
+  }
+
+  match row.event {
+    :added => :added(row.grams else fail BadRow.needs_grams(line))
+    :recovered => :recovered(row.grams else fail BadRow.needs_grams(line))
+    :repaired => :repaired
+    :initial_passed => :tested(:initial, :passed)
+    :initial_failed => :tested(:initial, :failed)
+    :follow_up_passed => :tested(:follow_up, :passed)
+    :follow_up_failed => :tested(:follow_up, :failed)
+    :inspection_passed => :tested(:inspection, :passed)
+    :inspection_failed => :tested(:inspection, :failed)
+    :retired => :retired
+  }
+}

@@ -1,0 +1,64 @@
+import tasks
+import ./events { Outcome, Test }
+import ./helpers { day }
+
+fn parse_row(row: Str) -> Entry { parse("date,circuit,event,grams\n{row}\n").entries[0] }
+
+test "each word is read as its event" {
+  expect parse_row("2026-01-03,north,added,250")
+    == Entry { date: day(2), circuit: "north", event: :added(250) }
+  expect parse_row("2026-01-03,north,recovered,9").event == :recovered(9)
+  expect parse_row("2026-01-03,north,repaired,").event == :repaired
+  expect parse_row("2026-01-03,north,retired,").event == :retired
+
+  kind = each(Test.all)
+  outcome = each(Outcome.all)
+  expect parse_row("2026-01-03,north,{kind.name}_{outcome.name},").event == :tested(kind, outcome)
+}
+
+test "other columns, spaces and blank lines are skipped, and lines keep their numbers" {
+  logbook = parse(
+    "note, grams, event, circuit, date\r\n\r\n\"a\nb\", 5, added, north, 2026-01-01\r\n, , repaired, north, 2026-01-01\r\n"
+  )
+  expect logbook.entries.map(entry => entry.event) == [:added(5), :repaired]
+  expect logbook.lines == [3, 5]
+}
+
+test "grams are whole and positive" {
+  grams = each("0", "-5", "1.5", "1.500", "2kg", "1000000001", "99999999999999999999")
+  expect parse_row("2026-01-03,north,added,{grams}") fails csv.RecordError {
+    column: "grams",
+    line: 2,
+    ..,
+  }
+
+  expect parse_row("2026-01-03,north,added,1,500") fails csv.ParseError { line: 2, .. }
+}
+
+test "a row that could be misread is rejected" {
+  expect parse_row("2026-01-03,north,added,") fails :needs_grams(2)
+  expect parse_row("2026-01-03,north,recovered,") fails :needs_grams(2)
+  expect parse_row("2026-01-03,north,repaired,500") fails :takes_no_grams(2)
+  expect parse_row("2026-01-03,north,tested,") fails csv.RecordError { column: "event", .. }
+  expect parse_row("{each("2026-02-30", "9001-01-01", "")},north,repaired,") fails csv.RecordError {
+    column: "date",
+    ..,
+  }
+}
+
+test "a log needs its header" {
+  expect parse(each("", "2026-01-03,north,added,250\n")) fails :missing_column("date")
+  expect parse("date,circuit,event,grams\n").entries.is_empty()
+}
+
+// Changes one byte of a valid log, or cuts it there.
+test "a damaged log doesn't crash or hang the reader" (position: u16, new_byte: u8?) {
+  var input =
+    copy "date,circuit,event,grams\n2026-01-03,\"a b\",added,25\n2026-01-04,c,repaired,\n".bytes
+  index = Int(position) % input.size
+  if new_byte is some(byte) { input[index] = byte } else { input.truncate(index) }
+  _ = tasks.isolated(
+    limits: tasks.Limits { cpu: :total(1s), memory: 1 << 28 },
+    () => parse(input.utf8_lossy()).entries.size catch _ { 0 },
+  )
+}
