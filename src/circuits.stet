@@ -72,6 +72,7 @@ pub data Standing {
   yearly_rate: Percent,
   // The part of the yearly rate that no repair has answered yet. This is held against the limit.
   unrepaired_rate: Percent,
+  limit: Percent,
   // Recovered gas that can go back without counting as leakage.
   held: Size,
   repair: Repair?,
@@ -301,6 +302,7 @@ pub fn Circuit.standing(self, today: Date) -> Standing fails Problem {
     leaked_in_year: @gas.leaked_in_year(today),
     yearly_rate: @yearly_rate(today),
     unrepaired_rate: @unrepaired_rate(today),
+    limit: @policy.leak_limit_percent,
     held: @gas.held,
     repair: @repair,
     schedule: @schedule,

@@ -160,6 +160,7 @@ fn Model.standing(self, today: Int) -> Standing {
     leaked_in_year: @leaked_in_year(today),
     yearly_rate: units.Percent.units(@leaked_in_year(today)),
     unrepaired_rate: units.Percent.units(@unrepaired(today)),
+    limit: 10,
     held: @held(),
     repair: @repair(),
     schedule: @schedule(),

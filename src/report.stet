@@ -1,0 +1,94 @@
+// Words a circuit's standing for the next technician.
+pub module
+
+import printf
+import time
+import ./circuits { Ban, Lapse, Standing }
+import ./inspections { Regime }
+import ./repairs { Repair }
+import ./replacement { Outlook }
+
+pub fn describe(name: Str, standing: Standing, today: time.Date) -> Text {
+  var text = "{printf.replace_control_chars(name)}\n"
+  text += row(
+    "Refill",
+    if standing.ban is some(ban) { "refused: {reason(ban)}" } else { "allowed" },
+  )
+  text += row("Leak rate", leak_rate(standing))
+  if standing.held > 0 {
+    text += row("Recovered", "{grams(standing.held)} hasn't been put back")
+  }
+
+  if standing.ban != :retired {
+    text += row(
+      "Owed",
+      if standing.repair is some(repair) { owed(repair, today) } else { "no repair or test" },
+    )
+    text += row("Inspection", due(standing.schedule.due, today))
+    text += row("Schedule", regime(standing.schedule.regime))
+    text += row("Outlook", outlook(standing.outlook, today))
+  }
+
+  for finding in standing.findings {
+    text += row("Lapse", "{finding.date}: {lapse(finding.lapse)}")
+  }
+
+  text
+}
+
+fn row(label: Str, value: Str) -> Text { "  {label.pad_end(12)}{value}\n" }
+fn grams(amount: Int) -> Text { "{amount.with_commas()} g" }
+
+fn due(date: time.Date, today: time.Date) -> Text {
+  if today > date { "OVERDUE, was due {date}" } else { "due {date}" }
+}
+
+table reason(ban: Ban) -> Str {
+  :retired             => "the circuit is retired"
+  :replacement_overdue => "its replacement is overdue"
+  :repair_overdue      => "its repair is overdue"
+}
+
+fn leak_rate(standing: Standing) -> Text {
+  var text = "{standing.yearly_rate}% a year ({grams(standing.leaked_in_year)})"
+  if standing.unrepaired_rate != standing.yearly_rate {
+    text += ", {standing.unrepaired_rate}% since repair"
+  }
+
+  "{text}, limit {standing.limit}%"
+}
+
+fn owed(repair: Repair, today: time.Date) -> Text {
+  step = match repair.next {
+    :work => "repair and initial test"
+    :initial_test => "initial test"
+    :follow_up_test(_) => "follow-up test"
+  }
+
+  "{step}, {due(repair.due(), today)} (opened {repair.opened})"
+}
+
+fn regime(current: Regime) -> Text {
+  match current {
+    :normal => "normal"
+    :extra_during_repair => "extra, until a quiet period after the repair closes"
+    :extra_after_repair(end) => "extra, until an inspection passes on or after {end}"
+  }
+}
+
+fn outlook(current: Outlook, today: time.Date) -> Text {
+  match current {
+    :keep => "keep"
+    :plan_replacement => "repeat leaker, plan its replacement"
+    :replace_by(deadline) => "replace, {due(deadline, today)}"
+  }
+}
+
+fn lapse(found: Lapse) -> Text {
+  match found {
+    :banned_refill(amount, ban) =>
+      "{grams(amount)} added although refills were refused ({reason(ban)})"
+    :test_out_of_turn(kind) =>
+      "{kind.name.replace("_", "-")} test didn't count, as it wasn't the step owed"
+  }
+}
