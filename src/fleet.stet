@@ -1,6 +1,7 @@
 // The library's front door: the standing of all of a firm's circuits, from one shared log.
 pub module
 
+import json { Json }
 import ./circuits { Circuit, Standing }
 import ./events { Event }
 import ./policy { Limit, Policy }
@@ -18,6 +19,9 @@ pub data Equipment {
 }
 
 pub data Firm { policy: Policy, circuits: List<Equipment> }
+
+Firm is Json
+
 pub data Entry { date: Date, circuit: Name, event: Event }
 
 pub data Survey {

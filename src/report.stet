@@ -4,9 +4,21 @@ pub module
 import printf
 import time
 import ./circuits { Ban, Lapse, Standing }
+import ./fleet { Survey }
 import ./inspections { Regime }
 import ./repairs { Repair }
 import ./replacement { Outlook }
+
+pub fn describe_all(survey: Survey, today: time.Date) -> Text {
+  var text = "Standing on {today}\n"
+  if survey.later_entries > 0 {
+    text += "Not counted: {survey.later_entries.with_noun("later entry", "later entries")} in the log\n"
+  }
+
+  for name, standing in survey.standings { text += "\n{describe(name, standing, today)}" }
+
+  text
+}
 
 pub fn describe(name: Str, standing: Standing, today: time.Date) -> Text {
   var text = "{printf.replace_control_chars(name)}\n"
