@@ -62,6 +62,9 @@ pub type Circuit {
     (@schedule.regime is :extra_during_repair) == (@repair is not none)
   }
   claim @gas.held <= @capacity
+  claim every day: Date {
+    if time.days_between(@latest, day) >= 0 and @leaks_over_limit(day) { @is_over_limit }
+  }
 
 // What the next technician needs to know. If `ban` is `:retired`, nothing is owed any more, and the
 // repair, schedule and outlook are only what the circuit was left with.
@@ -83,6 +86,9 @@ pub data Standing {
 
 // Begins the record of a circuit that's fully charged on `since`.
 pub fn Circuit.new(policy: Policy, capacity: Grams, since: Date) -> Circuit {
+  claim result.policy == policy and result.capacity == capacity and result.repair is none
+  claim result.gas.held == 0 and every day: Date { result.gas.year_total(day) == 0 }
+
   Circuit { policy, capacity, latest: since, schedule: Schedule(policy, since) }
 }
 
@@ -91,6 +97,8 @@ pub fn Circuit.new(policy: Policy, capacity: Grams, since: Date) -> Circuit {
 pub fn Circuit.record(edit self, date: Date, event: Event) fails Problem {
   claim if fails { identical(self, old self) }
   claim fails == (old self).is_impossible(date, event)
+  claim @policy == old @policy and @capacity == old @capacity
+  claim if succeeds { @latest == date }
 
   // Only gas beyond what was recovered is leakage, and it counts for 365 days.
   spec leaked = if event is :added(grams) { max(grams - old @gas.held, 0) } else { 0 }
@@ -146,9 +154,10 @@ pub fn Circuit.record(edit self, date: Date, event: Event) fails Problem {
     match event {
       :repaired => after is some(:initial_test)
       :tested(_, :failed) => after is some(:work)
-      :tested(:initial, :passed) if before is some(:initial_test) => after
-          is some(:follow_up_test(due))
-        and time.days_between(date, due) == @policy.follow_up_days
+      :tested(:initial, :passed) if before is some(:initial_test) => {
+        after is some(:follow_up_test(due))
+          and time.days_between(date, due) == @policy.follow_up_days
+      }
       :tested(:follow_up, :passed) if before is some(:follow_up_test(_)) => after is none
       else => after == before or (before is none and after is some(:work))
     }
@@ -213,16 +222,18 @@ fn Circuit.check(self, date: Date, event: Event) {
 }
 
 fn Circuit.add_gas(edit self, date: Date, grams: Grams) {
+  ban = @ban(date)
   leaked = @gas.add(date, grams)
   if leaked == 0 { return }
 
-  if @ban(date) is some(ban) {
-    @findings.push(Finding { date, lapse: :banned_refill(leaked, ban) })
+  if ban is some(reason) {
+    @findings.push(Finding { date, lapse: :banned_refill(leaked, reason) })
   }
 
   @unrepaired_grams += leaked
-  @history.record_rate(@policy, date, @yearly_rate(date))
-  if @unrepaired_rate(date) > @policy.leak_limit_percent {
+  leaked_in_year = @gas.leaked_in_year(date)
+  @history.record_rate(@policy, date, share_of(@capacity, leaked_in_year))
+  if unrepaired_rate(@capacity, leaked_in_year, @unrepaired_grams) > @policy.leak_limit_percent {
     if not @is_over_limit { @history.record_leak(@policy, date) }
     @repair = repairs.after_high_rate(@repair, @policy, date)
     @is_over_limit = true
@@ -252,13 +263,9 @@ fn Circuit.record_test(edit self, date: Date, kind: Test, outcome: Outcome) {
   }
 }
 
-fn Circuit.yearly_rate(self, today: Date) -> Percent {
-  share_of(@capacity, @gas.leaked_in_year(today))
-}
-
-fn Circuit.unrepaired_rate(self, today: Date) -> Percent {
+fn unrepaired_rate(capacity: Grams, leaked_in_year: Size, leaked_since_repair: Size) -> Percent {
   // Both are the leakage since some moment, so the smaller is the one since the later moment.
-  share_of(@capacity, min(@gas.leaked_in_year(today), @unrepaired_grams))
+  share_of(capacity, min(leaked_in_year, leaked_since_repair))
 }
 
 fn Circuit.ban(self, today: Date) -> Ban? {
@@ -278,6 +285,9 @@ pub fn Circuit.standing(self, today: Date) -> Standing fails Problem {
   claim if succeeds {
     result.leaked_in_year == @gas.year_total(today)
       and result.yearly_rate == share_of(@capacity, result.leaked_in_year)
+      and result.unrepaired_rate
+        == share_of(@capacity, min(result.leaked_in_year, @unrepaired_grams))
+      and result.limit == @policy.leak_limit_percent
       and result.held == @gas.held
       and result.repair == @repair
       and result.schedule == @schedule
@@ -297,11 +307,12 @@ pub fn Circuit.standing(self, today: Date) -> Standing fails Problem {
 
   if today < @latest { fail Problem.too_early(@latest) }
 
+  leaked_in_year = @gas.leaked_in_year(today)
   Standing {
     ban: @ban(today),
-    leaked_in_year: @gas.leaked_in_year(today),
-    yearly_rate: @yearly_rate(today),
-    unrepaired_rate: @unrepaired_rate(today),
+    leaked_in_year,
+    yearly_rate: share_of(@capacity, leaked_in_year),
+    unrepaired_rate: unrepaired_rate(@capacity, leaked_in_year, @unrepaired_grams),
     limit: @policy.leak_limit_percent,
     held: @gas.held,
     repair: @repair,

@@ -23,6 +23,19 @@ pub spec fn Ledger.year_total(self, day: Date) -> Int { counted(@losses, day) }
 pub fn Ledger.leaked_in_year(self, today: Date) -> Size {
   claim result == @year_total(today)
 
+  // Waiting never raises it.
+  claim every day: Date {
+    if time.days_between(today, day) >= 0 { @year_total(day) <= result }
+  } by {
+    if time.days_between(today, day) >= 0 {
+      sum_le(
+        @losses,
+        loss => if is_within_year(loss.date, day) { loss.grams } else { 0 },
+        loss => if is_within_year(loss.date, today) { loss.grams } else { 0 },
+      )
+    }
+  }
+
   @losses.sum(loss => if is_within_year(loss.date, today) { loss.grams } else { 0 })
 }
 

@@ -1,0 +1,41 @@
+// Harms that must never happen, each tried through the library's public calls. Every function
+// returns whether the harm was avoided, and its claim says that it always is.
+import ./circuits { Circuit }
+import ./units { Date, Grams }
+
+// Servicing a circuit never makes it look like a leaker, however long its gas is out.
+pub fn servicing_costs_nothing(untouched: Circuit, grams: Grams, out: Date, back: Date) -> Bool
+    fails circuits.Problem {
+  claim if succeeds { result }
+
+  var serviced = copy untouched
+  serviced.record(out, :recovered(grams))
+  serviced.record(back, :added(grams))
+
+  before = untouched.standing(back)
+  after = serviced.standing(back)
+  after.leaked_in_year == before.leaked_in_year
+    and after.held == before.held
+    and after.repair == before.repair
+    and after.schedule == before.schedule
+    and after.ban == before.ban
+}
+
+// Nobody can buy time, on that day or any later one, by topping a circuit up.
+pub fn refilling_lifts_no_ban(untouched: Circuit, grams: Grams, date: Date, later: Date) -> Bool
+    fails circuits.Problem {
+  claim if succeeds { result }
+
+  var refilled = copy untouched
+  refilled.record(date, :added(grams))
+  untouched.standing(later).ban is none or refilled.standing(later).ban is not none
+}
+
+// No technician sees a rate over the limit with no repair owed, or with normal inspections.
+pub fn high_rate_is_never_ignored(circuit: Circuit, today: Date) -> Bool fails circuits.Problem {
+  claim if succeeds { result }
+
+  standing = circuit.standing(today)
+  standing.unrepaired_rate <= standing.limit
+    or (standing.repair is not none and standing.schedule.regime is not :normal)
+}
