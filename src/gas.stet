@@ -26,14 +26,6 @@ pub fn Ledger.leaked_in_year(self, today: Date) -> Size {
   // Waiting never raises it.
   claim every day: Date {
     if time.days_between(today, day) >= 0 { @year_total(day) <= result }
-  } by {
-    if time.days_between(today, day) >= 0 {
-      sum_le(
-        @losses,
-        loss => if is_within_year(loss.date, day) { loss.grams } else { 0 },
-        loss => if is_within_year(loss.date, today) { loss.grams } else { 0 },
-      )
-    }
   }
 
   @losses.sum(loss => if is_within_year(loss.date, today) { loss.grams } else { 0 })
@@ -78,12 +70,6 @@ spec fn counted(losses: [Loss], day: Date) -> Int {
 fn forget_old_losses(edit losses: List<Loss>, today: Date) {
   claim every day: Date {
     if time.days_between(today, day) >= 0 { counted(losses, day) == counted(old losses, day) }
-  } by {
-    filter_sum(
-      old losses,
-      loss => is_within_year(loss.date, today),
-      loss => if is_within_year(loss.date, day) { loss.grams } else { 0 },
-    )
   }
 
   losses.retain(loss => is_within_year(loss.date, today))
