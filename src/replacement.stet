@@ -10,7 +10,8 @@ pub type Outlook = keep | plan_replacement | replace_by(time.Date)
 
 internal type History {
   pub readonly deadline: time.Date? = none,
-  // The days on which the rate went over the limit, once for each repair that this called for.
+  // The days on which the rate went over the limit, in order, once for each repair that this called
+  // for.
   leaks: List<Date> = [],
 }
 
@@ -19,9 +20,8 @@ internal fn History.new() -> History { History {} }
 internal fn History.record_leak(edit self, policy: Policy, today: Date) {
   if @deadline is not none { return }
 
-  @leaks.retain(date => is_recent(policy, date, today))
   @leaks.push(today)
-  if @leaks.size >= policy.replace_after_leaks { @set_deadline(policy, today) }
+  if @recent_leaks(policy, today) >= policy.replace_after_leaks { @set_deadline(policy, today) }
 }
 
 // This catches the circuit that's refilled again and again under one repair that never closes.
@@ -36,10 +36,9 @@ fn History.set_deadline(edit self, policy: Policy, today: Date) {
 internal fn History.outlook(self, policy: Policy, today: Date) -> Outlook {
   if @deadline is some(deadline) { return :replace_by(deadline) }
 
-  recent_leaks = @leaks.count(date => is_recent(policy, date, today))
-  if recent_leaks >= policy.plan_after_leaks { :plan_replacement } else { :keep }
+  if @recent_leaks(policy, today) >= policy.plan_after_leaks { :plan_replacement } else { :keep }
 }
 
-fn is_recent(policy: Policy, date: Date, today: Date) -> Bool {
-  time.days_between(date, today) < policy.repeat_days
+fn History.recent_leaks(self, policy: Policy, today: Date) -> Int {
+  @leaks.size - @leaks.partition_point(date => time.days_between(date, today) >= policy.repeat_days)
 }
