@@ -17,3 +17,21 @@ SPEC.md is a short brief, so these were decided without the owner.
 5. I'm never told that I may refill a circuit whose repair or replacement is overdue, or that's retired.
 6. A circuit that went over its limit stays on extra inspections until it's repaired, has had its quiet period, and passes an inspection.
 7. Once a circuit has to be replaced, nothing that's logged later moves that date.
+
+## Other rules
+- A deadline's own day is on time, and a rate that equals a limit isn't over it.
+- Logged work, or any failed test or inspection, opens a repair if none is open, with the usual deadline and both tests. So work counts even if the recharge that shows the rate comes after it.
+- A repair during which the rate never went over the limit starts no extra inspections, doesn't count toward replacement, and doesn't restart the count of leakage.
+- However many refills are made under one repair, they count as one leak toward replacement.
+- More work after an initial test needs a new initial test. Passing it again without new work doesn't move the follow-up test's date.
+- Late tests still close a repair. A late initial test allows refills again until the follow-up test is overdue.
+- A verification test that passes out of turn, and a refill that should have been refused, are listed as lapses for good. The refill still counts as leakage.
+- Putting back a circuit's own recovered gas isn't a refill, so it's no lapse while refills are refused.
+- The first extra inspection is counted from the day that the rate went over the limit, unless one was due sooner. A verification test isn't an inspection.
+- Any new repair starts the quiet period again. A missed inspection shows as overdue, but doesn't refuse refills or lengthen the quiet period.
+- Advice to plan a replacement lapses as the leaks get older than `repeat_days`.
+- Retiring a circuit closes no repair, but nothing more is owed on it, and only recovery can be logged. Its replacement is a new circuit, with a new name.
+- One impossible entry rejects the whole log, whatever day is asked for, since a standing without it could be wrong. That's an entry for an unknown circuit, one before its `since` or after its retirement, or more gas recovered and not put back than its capacity.
+- Entries after the day that's asked for don't count, and the report says how many there are in the whole log. A circuit whose `since` is after that day is left out.
+- Circuits' names have to match exactly, apart from spaces around a cell of the log.
+- So that nothing overflows, an amount is at most 1,000 tonnes, a circuit's additions in a year at most 100 million tonnes, a period at most 36,500 days, and a date no later than the year 9000.
