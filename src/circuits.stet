@@ -88,6 +88,12 @@ pub data Standing {
 pub fn Circuit.new(policy: Policy, capacity: Grams, since: Date) -> Circuit {
   claim result.policy == policy and result.capacity == capacity and result.repair is none
   claim result.gas.held == 0 and every day: Date { result.gas.year_total(day) == 0 }
+  claim result.latest == since and result.unrepaired_grams == 0 and not result.is_over_limit
+
+  // It's in service and on normal inspections, with nothing against it.
+  claim not result.is_retired and result.history.deadline is none and result.findings.is_empty()
+  claim result.schedule.regime is :normal
+    and time.days_between(since, result.schedule.due) == policy.inspection_days
 
   Circuit { policy, capacity, latest: since, schedule: Schedule(policy, since) }
 }
@@ -137,16 +143,17 @@ pub fn Circuit.record(edit self, date: Date, event: Event) fails Problem {
 
   // A new repair has the firm's deadline, and keeps it. Gas changes nothing about an open one.
   claim if old @repair is none and @repair is some(repair) {
-    time.days_between(date, repair.deadline) == @policy.repair_days
+    repair.opened == date and time.days_between(date, repair.deadline) == @policy.repair_days
   }
 
   claim if old @repair is some(open) and @repair is some(repair) {
-    repair.deadline == open.deadline
+    repair.opened == open.opened and repair.deadline == open.deadline
   }
 
   claim if old @repair is not none and event is :added(_) | :recovered(_) { @repair == old @repair }
 
   // The only way to close a repair is the work, then the initial test, then the follow-up test.
+  // Only work, a failed test or a top-up opens one.
   spec before = (old @repair)?.next
 
   claim if succeeds {
@@ -159,13 +166,19 @@ pub fn Circuit.record(edit self, date: Date, event: Event) fails Problem {
           and time.days_between(date, due) == @policy.follow_up_days
       }
       :tested(:follow_up, :passed) if before is some(:follow_up_test(_)) => after is none
-      else => after == before or (before is none and after is some(:work))
+      :added(_) => after == before or (before is none and after is some(:work))
+      else => after == before
     }
   }
 
-  // Extra inspections end only when one passes, a whole quiet period after the last repair closed.
+  // Extra inspections start exactly when a top-up takes the rate over the limit.
   spec regime = old @schedule.regime
 
+  claim if succeeds and regime is :normal {
+    (@schedule.regime is not :normal) == (leaked > 0 and @leaks_over_limit(date))
+  }
+
+  // They end only when one passes, a whole quiet period after the last repair closed.
   claim if succeeds and regime is not :normal {
     (@schedule.regime is :normal)
       == (regime is :extra_after_repair(end)
@@ -176,6 +189,17 @@ pub fn Circuit.record(edit self, date: Date, event: Event) fails Problem {
   claim if @schedule.regime is :extra_after_repair(end) {
     @schedule.regime == regime
       or (regime is :extra_during_repair and time.days_between(date, end) == @policy.quiet_days)
+  }
+
+  // An inspection sets the date of the next, and a rate over the limit can bring that forward.
+  claim if succeeds {
+    days_left = time.days_between(date, old @schedule.due)
+    time.days_between(date, @schedule.due) == match event {
+      :tested(:inspection, _) if @schedule.regime is :normal => @policy.inspection_days
+      :tested(:inspection, _) => @policy.extra_inspection_days
+      _ if leaked > 0 and @leaks_over_limit(date) => min(days_left, @policy.extra_inspection_days)
+      else => days_left
+    }
   }
 
   // Nothing but an inspection puts off the next one.

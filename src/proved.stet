@@ -1,6 +1,8 @@
 // Harms that must never happen, each tried through the library's public calls. Every function
 // returns whether the harm was avoided, and its claim says that it always is.
 import ./circuits { Circuit }
+import ./events { Test }
+import ./policy { Policy }
 import ./units { Date, Grams }
 
 // Servicing a circuit never makes it look like a leaker, however long its gas is out.
@@ -38,4 +40,27 @@ pub fn high_rate_is_never_ignored(circuit: Circuit, today: Date) -> Bool fails c
   standing = circuit.standing(today)
   standing.unrepaired_rate <= standing.limit
     or (standing.repair is not none and standing.schedule.regime is not :normal)
+}
+
+// A circuit with nothing logged is never refused gas or sent for repair, however old it gets.
+pub fn new_circuit_owes_nothing(policy: Policy, capacity: Grams, since: Date, today: Date) -> Bool
+    fails circuits.Problem {
+  claim if since <= today { succeeds and result }
+
+  standing = Circuit(policy, capacity, since).standing(today)
+  standing.ban is none
+    and standing.yearly_rate == 0
+    and standing.repair is none
+    and standing.schedule.regime is :normal
+}
+
+// A test that passes, in or out of turn, never costs the firm a repair or extra inspections.
+pub fn passing_starts_nothing(untouched: Circuit, kind: Test, date: Date) -> Bool
+    fails circuits.Problem {
+  claim if succeeds { result }
+
+  var tested = copy untouched
+  tested.record(date, :tested(kind, :passed))
+  (untouched.repair is not none or tested.repair is none)
+    and (untouched.schedule.regime is not :normal or tested.schedule.regime is :normal)
 }
