@@ -65,6 +65,10 @@ pub type Circuit {
   claim every day: Date {
     if time.days_between(@latest, day) >= 0 and @leaks_over_limit(day) { @is_over_limit }
   }
+  claim @history.has_none_after(@latest)
+  claim every day: Date {
+    if time.days_between(@latest, day) >= 0 and @is_chronic(day) { @history.deadline is not none }
+  }
 
 // What the next technician needs to know. If `ban` is `:retired`, nothing is owed any more, and the
 // repair, schedule and outlook are only what the circuit was left with.
@@ -91,7 +95,8 @@ pub fn Circuit.new(policy: Policy, capacity: Grams, since: Date) -> Circuit {
   claim result.latest == since and result.unrepaired_grams == 0 and not result.is_over_limit
 
   // It's in service and on normal inspections, with nothing against it.
-  claim not result.is_retired and result.history.deadline is none and result.findings.is_empty()
+  claim not result.is_retired and result.findings.is_empty()
+  claim result.history.deadline is none and result.history.leaks.is_empty()
   claim result.schedule.regime is :normal
     and time.days_between(since, result.schedule.due) == policy.inspection_days
 
@@ -205,6 +210,26 @@ pub fn Circuit.record(edit self, date: Date, event: Event) fails Problem {
   // Nothing but an inspection puts off the next one.
   claim event is :tested(:inspection, _) or @schedule.due <= old @schedule.due
 
+  // Going over the limit counts as one leak, however many refills follow under that repair.
+  claim if succeeds and @history.deadline is none {
+    is_new_leak = @is_over_limit and not old @is_over_limit
+    @history.leaks == if is_new_leak { old @history.leaks + [date] } else { old @history.leaks }
+  }
+
+  // A replacement's deadline is set exactly when a top-up makes the rate chronic, or is one leak
+  // too many. The firm then has its `replacement_days`.
+  claim if succeeds and old @history.deadline is none {
+    is_new_leak = @is_over_limit and not old @is_over_limit
+    earlier_leaks = (old @history).leaks_within(@policy.repeat_days, date)
+    (@history.deadline is not none)
+      == ((leaked > 0 and @is_chronic(date))
+        or (is_new_leak and earlier_leaks + 1 >= @policy.replace_after_leaks))
+  }
+
+  claim if old @history.deadline is none and @history.deadline is some(deadline) {
+    time.days_between(date, deadline) == @policy.replacement_days
+  }
+
   // Nothing moves a replacement's deadline, or brings a retired circuit back.
   claim if old @history.deadline is not none { @history.deadline == old @history.deadline }
   claim @is_retired == (old @is_retired or (succeeds and event is :retired))
@@ -233,6 +258,10 @@ spec fn Circuit.leaks_over_limit(self, date: Date) -> Bool {
     > @policy.leak_limit_percent.units * @capacity
 }
 
+spec fn Circuit.is_chronic(self, date: Date) -> Bool {
+  @gas.year_total(date) * 10_000 > @policy.chronic_percent.units * @capacity
+}
+
 fn Circuit.check(self, date: Date, event: Event) {
   if date < @latest { fail Problem.too_early(@latest) }
   if @is_retired and event is not :recovered(_) { fail Problem.already_retired }
@@ -246,6 +275,8 @@ fn Circuit.check(self, date: Date, event: Event) {
 }
 
 fn Circuit.add_gas(edit self, date: Date, grams: Grams) {
+  proved require date == @latest
+
   ban = @ban(date)
   leaked = @gas.add(date, grams)
   if leaked == 0 { return }
@@ -327,6 +358,14 @@ pub fn Circuit.standing(self, today: Date) -> Standing fails Problem {
 
   claim if succeeds and @history.deadline is some(deadline) {
     result.outlook == :replace_by(deadline)
+  }
+
+  claim if succeeds and @history.deadline is none {
+    if @history.leaks_within(@policy.repeat_days, today) >= @policy.plan_after_leaks {
+      result.outlook is :plan_replacement
+    } else {
+      result.outlook is :keep
+    }
   }
 
   if today < @latest { fail Problem.too_early(@latest) }

@@ -42,6 +42,14 @@ pub fn high_rate_is_never_ignored(circuit: Circuit, today: Date) -> Bool fails c
     or (standing.repair is not none and standing.schedule.regime is not :normal)
 }
 
+// No technician sees a chronic rate on a circuit that doesn't have to be replaced.
+pub fn chronic_rate_is_never_ignored(circuit: Circuit, today: Date) -> Bool fails circuits.Problem {
+  claim if succeeds { result }
+
+  standing = circuit.standing(today)
+  standing.yearly_rate <= circuit.policy.chronic_percent or standing.outlook is :replace_by(_)
+}
+
 // A circuit with nothing logged is never refused gas or sent for repair, however old it gets.
 pub fn new_circuit_owes_nothing(policy: Policy, capacity: Grams, since: Date, today: Date) -> Bool
     fails circuits.Problem {
@@ -52,6 +60,7 @@ pub fn new_circuit_owes_nothing(policy: Policy, capacity: Grams, since: Date, to
     and standing.yearly_rate == 0
     and standing.repair is none
     and standing.schedule.regime is :normal
+    and standing.outlook is :keep
 }
 
 // A test that passes, in or out of turn, never costs the firm a repair or extra inspections.

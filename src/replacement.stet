@@ -11,13 +11,27 @@ pub type Outlook = keep | plan_replacement | replace_by(time.Date)
 internal type History {
   pub readonly deadline: time.Date? = none,
   // The days on which the rate went over the limit, in order, once for each repair that this called
-  // for.
-  leaks: List<Date> = [],
+  // for. They're only kept until there's a deadline.
+  pub readonly leaks: List<Date> = [],
 }
+  claim every later in 0..@leaks.size {
+    every earlier in 0..later { time.days_between(@leaks[earlier], @leaks[later]) >= 0 }
+  }
 
 internal fn History.new() -> History { History {} }
 
+internal spec fn History.has_none_after(self, day: Date) -> Bool {
+  every leak in @leaks { time.days_between(leak, day) >= 0 }
+}
+
+// How many leaks there were in the `days` that end with `day`.
+internal spec fn History.leaks_within(self, days: Int, day: Date) -> Int {
+  @leaks.count(leak => time.days_between(leak, day) < days)
+}
+
 internal fn History.record_leak(edit self, policy: Policy, today: Date) {
+  proved require @has_none_after(today)
+
   if @deadline is not none { return }
 
   @leaks.push(today)
@@ -40,5 +54,7 @@ internal fn History.outlook(self, policy: Policy, today: Date) -> Outlook {
 }
 
 fn History.recent_leaks(self, policy: Policy, today: Date) -> Int {
+  claim result == @leaks_within(policy.repeat_days, today)
+
   @leaks.size - @leaks.partition_point(date => time.days_between(date, today) >= policy.repeat_days)
 }
