@@ -234,6 +234,16 @@ pub fn Circuit.record(edit self, date: Date, event: Event) fails Problem {
   claim if old @history.deadline is not none { @history.deadline == old @history.deadline }
   claim @is_retired == (old @is_retired or (succeeds and event is :retired))
 
+  // The only lapses are new gas while refills are refused, and a verification test that passes out
+  // of turn. Each is listed for good.
+  claim if succeeds {
+    lapse = (old self).lapse_in(date, event)
+    @findings == match lapse {
+      some(found) => old @findings + [Finding { date, lapse: found }]
+      none => old @findings
+    }
+  }
+
   @check(date, event)
   @latest = date
   match event {
@@ -250,6 +260,29 @@ spec fn Circuit.is_impossible(self, date: Date, event: Event) -> Bool {
     or (@is_retired and event is not :recovered(_))
     or (event is :recovered(grams) and @gas.held + grams > @capacity)
     or (event is :added(grams) and @gas.year_total(date) + grams > max_grams_in_year)
+}
+
+spec fn Circuit.lapse_in(self, date: Date, event: Event) -> Lapse? {
+  owed = @repair?.next
+  match event {
+    :added(grams) if grams > @gas.held => :banned_refill(grams - @gas.held, try @refusal(date))
+    :tested(:initial, :passed) if owed is not some(:initial_test) => :test_out_of_turn(:initial)
+    :tested(:follow_up, :passed) if owed is not some(:follow_up_test(_)) =>
+      :test_out_of_turn(:follow_up)
+    else => none
+  }
+}
+
+// Of the reasons to refuse a refill that apply, this is the one that's hardest to put right.
+spec fn Circuit.refusal(self, date: Date) -> Ban? {
+  replacement_is_overdue = @history.deadline is some(deadline) and date > deadline
+  repair_is_overdue = @repair is some(repair) and is_overdue(repair, date)
+  match (@is_retired, replacement_is_overdue, repair_is_overdue) {
+    (true, _, _) => :retired
+    (false, true, _) => :replacement_overdue
+    (false, false, true) => :repair_overdue
+    (false, false, false) => none
+  }
 }
 
 // The comparison is exact, with no rounding. A Percent's units are hundredths of a percent.
@@ -346,6 +379,8 @@ pub fn Circuit.standing(self, today: Date) -> Standing fails Problem {
       and result.held == @gas.held
       and result.repair == @repair
       and result.schedule == @schedule
+      and result.findings == @findings
+      and result.ban == @refusal(today)
   }
 
   // A refill is allowed exactly when the circuit is in service and nothing is overdue.

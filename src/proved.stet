@@ -5,22 +5,21 @@ import ./events { Test }
 import ./policy { Policy }
 import ./units { Date, Grams }
 
-// Servicing a circuit never makes it look like a leaker, however long its gas is out.
-pub fn servicing_costs_nothing(untouched: Circuit, grams: Grams, out: Date, back: Date) -> Bool
-    fails circuits.Problem {
+// Servicing a circuit never makes it look like a leaker, however long its gas is out. Once the gas
+// is back, no part of any standing shows that it happened.
+pub fn servicing_costs_nothing(
+  untouched: Circuit,
+  grams: Grams,
+  out: Date,
+  back: Date,
+  later: Date,
+) -> Bool fails circuits.Problem {
   claim if succeeds { result }
 
   var serviced = copy untouched
   serviced.record(out, :recovered(grams))
   serviced.record(back, :added(grams))
-
-  before = untouched.standing(back)
-  after = serviced.standing(back)
-  after.leaked_in_year == before.leaked_in_year
-    and after.held == before.held
-    and after.repair == before.repair
-    and after.schedule == before.schedule
-    and after.ban == before.ban
+  serviced.standing(later) == untouched.standing(later)
 }
 
 // Nobody can buy time, on that day or any later one, by topping a circuit up.
