@@ -1,15 +1,13 @@
 // Compares a Circuit with a slow model, which keeps the whole log and looks back through it for
-// each answer. The model has the test firm's numbers written out, and calls nothing of the
-// library's.
+// each answer. The model calls nothing of the library's.
 import ./circuits { Ban, Circuit, Finding, Standing }
 import ./events { Event, Outcome, Test }
 import ./helpers { day, firm }
 import ./inspections { Regime, Schedule }
+import ./policy { Policy }
 import ./repairs { Repair, Step }
 import ./replacement { Outlook }
-import ./units
-
-const capacity = 10_000
+import ./units { Grams, Percent }
 
 data Line { day: Int, event: Event }
 
@@ -17,11 +15,23 @@ data Line { day: Int, event: Event }
 data Job { opened: Int, went_over: Int? = none, closed: Int? = none }
 
 type Model {
+  policy: Policy,
+  capacity: Grams,
   log: List<Line> = [],
   jobs: List<Job> = [],
   replace_by: Int? = none,
   findings: List<Finding> = [],
 }
+
+// The most whole grams that aren't over this share of the capacity.
+fn Model.allowance(self, share: Percent) -> Int { @capacity * share.units / 10_000 }
+
+fn Model.rate(self, grams: Int) -> Percent {
+  rounded_down = Percent.units(grams * 10_000 / @capacity)
+  if @allowance(rounded_down) == grams { rounded_down } else { rounded_down + 0.01 }
+}
+
+fn Model.is_retired(self) -> Bool { @log.any(line => line.event is :retired) }
 
 // Gas added less gas recovered, in the first `count` lines.
 fn Model.net(self, count: Int) -> Int {
@@ -63,20 +73,25 @@ fn Model.next_step(self, job: Job) -> Step? {
   initial =
     since.find_where(line => line.event is :tested(:initial, :passed)) else return Step.initial_test
   if since[initial..].any(line => line.event is :tested(:follow_up, :passed)) { return none }
-  Step.follow_up_test(day(since[initial].day + 10))
+  Step.follow_up_test(day(since[initial].day + @policy.follow_up_days))
 }
 
 fn Model.repair(self) -> Repair? {
   job = try @open_job()
   opened = @log[job.opened].day
-  Repair { opened: day(opened), deadline: day(opened + 30), next: try @next_step(job) }
+  Repair {
+    opened: day(opened),
+    deadline: day(opened + @policy.repair_days),
+    next: try @next_step(job),
+  }
 }
 
 fn Model.recent_leaks(self, today: Int) -> Int {
-  @jobs.count(job => job.went_over is some(at) and @log[at].day > today - 730)
+  @jobs.count(job => job.went_over is some(at) and @log[at].day > today - @policy.repeat_days)
 }
 
 fn Model.ban(self, today: Int) -> Ban? {
+  if @is_retired() { return :retired }
   if @replace_by is some(deadline) and deadline < today { return :replacement_overdue }
   repair = try @repair()
   due = if repair.next is :follow_up_test(date) { date } else { repair.deadline }
@@ -84,22 +99,23 @@ fn Model.ban(self, today: Int) -> Ban? {
 }
 
 fn Model.schedule(self) -> Schedule {
-  var is_extra = false, due = 365, open = false, quiet_until = 0
+  var is_extra = false, due: Int = @policy.inspection_days, open = false, quiet_until = 0
   for at, line in @log {
     if @jobs.any(job => job.opened == at) { open = true }
     if @jobs.any(job => job.closed == at) {
       open = false
-      quiet_until = line.day + 180
+      quiet_until = line.day + @policy.quiet_days
     }
 
     if @jobs.any(job => job.went_over == at) {
       is_extra = true
-      due = min(due, line.day + 90)
+      due = min(due, line.day + @policy.extra_inspection_days)
     }
 
     if line.event is :tested(:inspection, _) {
       if not open and line.day >= quiet_until { is_extra = false }
-      due = line.day + if is_extra { 90 } else { 365 }
+      due = line.day
+        + if is_extra { @policy.extra_inspection_days } else { @policy.inspection_days }
     }
   }
 
@@ -132,7 +148,7 @@ fn Model.record(edit self, today: Int, event: Event) {
     }
   }
 
-  is_over = leaked > 0 and @unrepaired(today) > 1000
+  is_over = leaked > 0 and @unrepaired(today) > @allowance(@policy.leak_limit_percent)
   if owed is none and (is_over or event is :repaired | :tested(_, :failed)) {
     @jobs.push(Job { opened: at })
   }
@@ -143,24 +159,25 @@ fn Model.record(edit self, today: Int, event: Event) {
     if @next_step(job) is none { @jobs[last].closed = at }
   }
 
-  if @replace_by is none and (@recent_leaks(today) >= 3 or @leaked_in_year(today) > 12_500) {
-    @replace_by = today + 365
+  is_repeat = @recent_leaks(today) >= @policy.replace_after_leaks
+  is_chronic = @leaked_in_year(today) > @allowance(@policy.chronic_percent)
+  if @replace_by is none and (is_repeat or is_chronic) {
+    @replace_by = today + @policy.replacement_days
   }
 }
 
 fn Model.standing(self, today: Int) -> Standing {
   outlook: Outlook = match @replace_by {
     some(deadline) => :replace_by(day(deadline))
-    none => if @recent_leaks(today) >= 2 { :plan_replacement } else { :keep }
+    none => if @recent_leaks(today) >= @policy.plan_after_leaks { :plan_replacement } else { :keep }
   }
 
-  // A gram is a hundredth of a percent of this circuit.
   Standing {
     ban: @ban(today),
     leaked_in_year: @leaked_in_year(today),
-    yearly_rate: units.Percent.units(@leaked_in_year(today)),
-    unrepaired_rate: units.Percent.units(@unrepaired(today)),
-    limit: 10,
+    yearly_rate: @rate(@leaked_in_year(today)),
+    unrepaired_rate: @rate(@unrepaired(today)),
+    limit: @policy.leak_limit_percent,
     held: @held(),
     repair: @repair(),
     schedule: @schedule(),
@@ -170,20 +187,32 @@ fn Model.standing(self, today: Int) -> Standing {
 }
 
 // These land on the policy's limits, and just beside them.
-table Amount   | grams: units.Grams {
-  one          | 1
-  half_limit   | 500
-  limit        | 1000
-  double_limit | 2000
-  half_charge  | 5000
+type Amount = one | half_limit | limit | double_limit | half_charge | chronic
+
+fn Model.grams(self, amount: Amount) -> Grams {
+  limit = @allowance(@policy.leak_limit_percent)
+  max(1, match amount {
+    :one => 1
+    :half_limit => limit / 2
+    :limit => limit
+    :double_limit => limit * 2
+    :half_charge => @capacity / 2
+    :chronic => @allowance(@policy.chronic_percent)
+  })
 }
 
-table Wait      | days: Int {
-  day           | 1
-  follow_up     | 10
-  repair        | 30
-  quiet         | 180
-  nearly_a_year | 364
+type Wait = day | follow_up | repair | quiet | nearly_a_year | nearly_repeat | replacement
+
+fn Model.days(self, wait: Wait) -> Int {
+  match wait {
+    :day => 1
+    :follow_up => @policy.follow_up_days
+    :repair => @policy.repair_days
+    :quiet => @policy.quiet_days
+    :nearly_a_year => 364
+    :nearly_repeat => @policy.repeat_days - 1
+    :replacement => @policy.replacement_days
+  }
 }
 
 type Action =
@@ -194,31 +223,104 @@ type Action =
   | check(Test, Outcome)
   | repair_fully
 
-fn events_of(action: Action) -> List<Event> {
+fn Model.events_of(self, action: Action) -> List<Event> {
   match action {
     :wait(_) => []
-    :add(amount) => [:added(amount.grams)]
-    :recover(amount) => [:recovered(amount.grams)]
+    :add(amount) => [:added(@grams(amount))]
+    :recover(amount) => [:recovered(@grams(amount))]
     :work => [:repaired]
     :check(kind, outcome) => [:tested(kind, outcome)]
     :repair_fully => [:repaired, :tested(:initial, :passed), :tested(:follow_up, :passed)]
   }
 }
 
-test "a circuit agrees with the model after every step" (actions: List<Action>) {
-  var circuit = Circuit(firm, capacity, day(0)), model = Model {}, today = 0
-  for action in actions {
-    if action is :wait(wait) { today += wait.days }
-    for event in events_of(action) {
-      if event is :recovered(grams) and model.held() + grams > capacity {
-        expect circuit.record(day(today), event) fails :more_than_it_holds(_)
-        continue
-      }
+// A circuit and its model, which are given the same entries.
+type Trial { circuit: Circuit, model: Model, today: Int = 0 }
 
-      circuit.record(day(today), event)
-      model.record(today, event)
-    }
-
-    expect circuit.standing(day(today)) == model.standing(today)
+fn Trial.record(edit self, event: Event) {
+  room = @model.capacity - @model.held()
+  if @model.is_retired() and event is not :recovered(_) {
+    expect @circuit.record(day(@today), event) fails :already_retired
+  } else if event is :recovered(grams) and grams > room {
+    expect @circuit.record(day(@today), event) fails :more_than_it_holds(_)
+  } else {
+    @circuit.record(day(@today), event)
+    @model.record(@today, event)
   }
+}
+
+fn Trial.run(edit self, actions: [Action]) {
+  for action in actions {
+    if action is :wait(wait) { @today += @model.days(wait) }
+    for event in @model.events_of(action) { @record(event) }
+
+    // A wait ends on a last day, so it's the next day that shows what runs out.
+    for asked in [@today, @today + 1] {
+      expect @circuit.standing(day(asked)) == @model.standing(asked)
+    }
+  }
+}
+
+// Retirement isn't an Action, since it would cut most runs short.
+data Life { in_service: List<Action>, retired: List<Action> }
+
+fn compare(policy: Policy, capacity: Grams, life: Life) {
+  var trial = Trial {
+    circuit: Circuit(policy, capacity, day(0)),
+    model: Model { policy, capacity },
+  }
+
+  trial.run(life.in_service)
+  trial.record(:retired)
+  trial.run(life.retired)
+}
+
+test "a circuit agrees with the model after every step" (life: Life) { compare(firm, 10_000, life) }
+
+// No two of these are the same, or the same as the rate's year, so none can stand in for another.
+const uneven = Policy {
+  leak_limit_percent: 7.25,
+  repair_days: 21,
+  follow_up_days: 45,
+  inspection_days: 200,
+  extra_inspection_days: 60,
+  quiet_days: 100,
+  plan_after_leaks: 1,
+  replace_after_leaks: 2,
+  repeat_days: 300,
+  chronic_percent: 83.33,
+  replacement_days: 150,
+}
+
+test "it agrees when every threshold differs, and rates have to be rounded" (life: Life) {
+  compare(uneven, each(7, 12_345, 999_999_937), life)
+}
+
+type Hundredths = Int where 0 <= it <= 20_000
+type Period = Int where 1 <= it <= 1000
+type Leaks = Int where 1 <= it <= 4
+type Charge = Int where 1 <= it <= 1_000_000
+
+test "it agrees under generated policies" (
+  shares: [Hundredths; 2],
+  periods: [Period; 7],
+  leaks: [Leaks; 2],
+  capacity: Charge,
+  life: Life,
+) {
+  policy = Policy {
+    leak_limit_percent: Percent.units(shares[0]),
+    repair_days: periods[0],
+    follow_up_days: periods[1],
+    inspection_days: max(periods[2], periods[3]),
+    extra_inspection_days: min(periods[2], periods[3]),
+    quiet_days: periods[4],
+    plan_after_leaks: min(leaks[0], leaks[1]),
+    replace_after_leaks: max(leaks[0], leaks[1]),
+    repeat_days: periods[5],
+    chronic_percent: Percent.units(shares[1]),
+    replacement_days: periods[6],
+  }
+
+  compare(policy, capacity, life)
 }
