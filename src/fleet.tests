@@ -1,3 +1,5 @@
+import random
+import ./events { Outcome, Test }
 import ./helpers { day }
 
 fn two_chillers() -> Firm {
@@ -61,4 +63,126 @@ test "two circuits can't share a name" {
   var firm = two_chillers()
   firm.circuits[1].name = "north"
   expect survey(firm, [], day(9)) fails DuplicateCircuit { name: "north" }
+}
+
+test "a circuit is surveyed from its first day" {
+  expect survey_on(-1, []).standings.is_empty()
+  expect survey_on(5, [(5, "south", :added(7))]).of("south").leaked_in_year == 7
+}
+
+test "a circuit's own limit may be stricter than the firm's, and is its alone" {
+  var firm = two_chillers()
+  firm.circuits[0].leak_limit_percent = 0
+  firm.circuits[1].leak_limit_percent = none
+  log = firm.circuits.map(each => Entry { date: day(6), circuit: each.name, event: :added(1) })
+  found = survey(firm, log, day(6))
+  expect found.of("north").limit == 0 and found.of("north").repair is not none
+  expect found.of("south").limit == 10 and found.of("south").repair is none
+}
+
+test "a long log keeps each day's order, however its days are mixed" (seed: u64) {
+  steps: List<Event> = [:repaired, :tested(:initial, :passed), :tested(:follow_up, :passed)]
+  var rng = random.new(seed), numbers = List.filled_by(800, number => number), log = List<Entry>()
+  for event in steps {
+    rng.shuffle(edit numbers)
+    for number in numbers {
+      log.push(Entry { date: day(number), circuit: "north", event })
+    }
+  }
+
+  standing = survey(two_chillers(), log, day(rng.below(800))).of("north")
+  expect standing.repair is none and standing.findings.is_empty()
+}
+
+// Generated logs use a few days around a new year, so that entries often share one.
+type Day = Int where 362 <= it <= 367
+
+// These are in no order of name or of date.
+table Site | capacity: Grams | since: Int | own_limit: Limit? {
+  roof     | 10_000          | 362        | 20
+  annex    | 9000            | 0          | none
+  cellar   | 7000            | 300        | 2.5
+}
+
+fn three_sites() -> Firm {
+  equipment = Site.all.map(site => Equipment {
+    name: site.name,
+    capacity_grams: site.capacity,
+    since: day(site.since),
+    leak_limit_percent: site.own_limit,
+  })
+
+  Firm { policy: helpers.firm, circuits: equipment }
+}
+
+// Reads the whole log once for each day up to `last`, so it needs no sorting.
+fn read_day_by_day(log: [Entry], last: Int) -> List<Circuit> {
+  var sites = Site.all.map(site => {
+    var own_policy = helpers.firm
+    if site.own_limit is some(limit) { own_policy.leak_limit_percent = limit }
+    Circuit(own_policy, site.capacity, day(site.since))
+  })
+
+  for number in 361..=last {
+    for index, entry in log {
+      if entry.date != day(number) { continue }
+      site = Site.from_name(entry.circuit) else fail BadEntry { index, reason: :unknown_circuit }
+      sites[Int(site)].record(entry.date, entry.event) catch problem {
+        fail BadEntry { index, reason: :impossible(problem) }
+      }
+    }
+  }
+
+  sites
+}
+
+fn compare_on_each_day(log: [Entry]) {
+  for today in 361..=368 {
+    _ = read_day_by_day(log, 368) catch expected {
+      expect survey(three_sites(), log, day(today)) fails BadEntry(found) and found == expected
+      continue
+    }
+
+    sites = read_day_by_day(log, today)
+    begun = Site.all.filter(site => site.since <= today)
+    found = survey(three_sites(), log, day(today))
+    expect found.standings.keys() == begun.map(site => "{site.name}")
+    expect found.standings.values() == begun.map(site => sites[Int(site)].standing(day(today)))
+    expect found.later_entries == log.size - log.count(entry => entry.date <= day(today))
+  }
+}
+
+// These seldom make a log impossible, so that most logs are surveyed.
+type Job = top_up | recharge | recover | work | pass(Test) | check(Test, Outcome)
+data Visit { day: Day, site: Site, job: Job }
+
+fn Visit.entry(self) -> Entry {
+  event: Event = match @job {
+    :top_up => :added(150)
+    :recharge => :added(1500)
+    :recover => :recovered(400)
+    :work => :repaired
+    :pass(kind) => :tested(kind, :passed)
+    :check(kind, outcome) => :tested(kind, outcome)
+  }
+
+  Entry { date: day(@day), circuit: @site.name, event }
+}
+
+test "a survey agrees with reading the log day by day" (visits: List<Visit>) {
+  compare_on_each_day(visits.map(visit => visit.entry()))
+}
+
+test "it agrees on which entry is the first that's impossible" (visits: List<Visit>, number: Day) {
+  var log = visits.map(visit => visit.entry())
+  log.insert(
+    log.size / 2,
+    each(
+      Entry { date: day(number), circuit: "Roof", event: :repaired },
+      Entry { date: day(number), circuit: "annex", event: :retired },
+      Entry { date: day(number), circuit: "cellar", event: :recovered(7000) },
+      Entry { date: day(361), circuit: "roof", event: :repaired },
+    ),
+  )
+  compare_on_each_day(log)
 }
