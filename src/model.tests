@@ -33,23 +33,27 @@ fn Model.rate(self, grams: Int) -> Percent {
 
 fn Model.is_retired(self) -> Bool { @log.any(line => line.event is :retired) }
 
-// Gas added less gas recovered, in the first `count` lines.
-fn Model.net(self, count: Int) -> Int {
-  @log[..count].sum(line => match line.event {
+// Gas added less gas recovered.
+fn Line.net(self) -> Int {
+  match @event {
     :added(grams) => grams
     :recovered(grams) => -grams
     else => 0
-  })
+  }
 }
 
 // Nothing has leaked until more has gone in than came out, so leakage is the highest net so far.
 fn Model.leaked(self, count: Int) -> Int {
-  var highest = 0
-  for end in 0..=count { highest = max(highest, @net(end)) }
+  var net = 0, highest = 0
+  for line in @log[..count] {
+    net += line.net()
+    highest = max(highest, net)
+  }
+
   highest
 }
 
-fn Model.held(self) -> Int { @leaked(@log.size) - @net(@log.size) }
+fn Model.held(self) -> Int { @leaked(@log.size) - @log.sum(line => line.net()) }
 
 fn Model.leaked_in_year(self, today: Int, from: Int = 0) -> Int {
   too_old = @log.count(line => line.day <= today - 365)
