@@ -51,10 +51,7 @@ Reason is Shown {
 // one day's entries for a circuit have to be in the order that they happened.
 pub fn survey(firm: Firm, log: [Entry], today: Date) -> Survey fails DuplicateCircuit | BadEntry {
   var fleet = register(firm)
-
-  // The sort is stable, which keeps a day's entries in order.
-  var order = List.filled_by(log.size, index => index)
-  order.sort_by_int(index => log[index].date.day_number())
+  order = order_of(log)
   for index in order {
     if log[index].date <= today { record(edit fleet, log, index) }
   }
@@ -73,7 +70,47 @@ pub fn survey(firm: Firm, log: [Entry], today: Date) -> Survey fails DuplicateCi
   Survey { standings, later_entries: log.count(entry => entry.date > today) }
 }
 
+// Returns the positions of the log's entries, in the order that they happened.
+fn order_of(log: [Entry]) -> List<Int> {
+  // Each entry is there once. They go by date, and a day's stay in the log's order.
+  claim is_permutation(result, range_list(0, log.size))
+  claim every index in result { 0 <= index < log.size }
+  claim every later in 0..result.size {
+    every earlier in 0..later {
+      (first, second) = (result[earlier], result[later])
+      log[first].date < log[second].date or (log[first].date == log[second].date and first < second)
+    }
+  }
+
+  // The sort is stable, which keeps a day's entries in order.
+  var order = List.filled_by(log.size, index => index)
+  order.sort_by_int(index => log[index].date.day_number())
+  order
+}
+
+spec fn Firm.has_duplicate(self) -> Bool {
+  any later in 0..@circuits.size {
+    any earlier in 0..later { @circuits[earlier].name == @circuits[later].name }
+  }
+}
+
+// A circuit before any entry: it has the firm's policy, apart from any limit of its own.
+spec fn unlogged(policy: Policy, equipment: Equipment) -> Circuit {
+  own_policy = match equipment.leak_limit_percent {
+    some(limit) => Policy { ..policy, leak_limit_percent: limit }
+    none => policy
+  }
+
+  Circuit(own_policy, equipment.capacity_grams, equipment.since)
+}
+
 fn register(firm: Firm) -> Map<Text, Circuit> {
+  claim fails == firm.has_duplicate()
+  claim if succeeds { result.keys() == firm.circuits.map(each => each.name) }
+  claim if succeeds {
+    every each in firm.circuits { result.get(each.name) == unlogged(firm.policy, each) }
+  }
+
   var fleet = Map<Text, Circuit>()
   for each in firm.circuits {
     if fleet.has(each.name) { fail DuplicateCircuit { name: each.name } }
