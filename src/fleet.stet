@@ -1,6 +1,8 @@
 // The library's front door: the standing of all of a firm's circuits, from one shared log.
 pub module
 
+part proofs/fleet
+
 import json { Json }
 import ./circuits { Circuit, Standing }
 import ./events { Event }
@@ -50,24 +52,99 @@ Reason is Shown {
 // Returns each circuit's standing at the end of `today`. The log may be in any order of dates, but
 // one day's entries for a circuit have to be in the order that they happened.
 pub fn survey(firm: Firm, log: [Entry], today: Date) -> Survey fails DuplicateCircuit | BadEntry {
+  // A log is accepted exactly when none of its entries is impossible, whatever day is asked for.
+  claim if firm.has_duplicate() {
+    fails DuplicateCircuit
+  } else {
+    succeeds == firm.accepts(pick(log, order_of(log)))
+  }
+
+  // Each circuit that has begun has the standing that its own entries up to that day give it.
+  claim if succeeds {
+    so_far = pick(log, order_of(log)).filter(entry => entry.date <= today)
+    every each in firm.circuits {
+      if each.since <= today {
+        replay(unlogged(firm.policy, each), each.name, so_far) is some(circuit)
+          and circuit.standing(today) returns standing
+          and result.standings.get(each.name) == standing
+      }
+    }
+  }
+
+  // There are no others.
+  claim if succeeds {
+    every name, _ in result.standings {
+      any each in firm.circuits { each.name == name and each.since <= today }
+    }
+  }
+
+  claim if succeeds {
+    result.later_entries == log.count(entry => entry.date > today)
+  }
+
   var fleet = register(firm)
   order = order_of(log)
-  for index in order {
-    if log[index].date <= today { record(edit fleet, log, index) }
+  cut = order.partition_point(index => log[index].date <= today)
+  spec entries = pick(log, order)
+  proof cut_is_at_day(log, order, cut, today)
+  prove every each in firm.circuits {
+    can_be_cut(unlogged(firm.policy, each), each.name, entries, cut)
+  } by {
+    replay_in_two(unlogged(firm.policy, each), each.name, entries, cut)
   }
 
-  var standings = Map<Text, Standing>()
-  for name, circuit in fleet {
-    if circuit.latest > today { continue }
-    standings[name] = circuit.standing(today) catch _ { panic("nothing later was recorded") }
+  record_all(edit fleet, log, order[..cut])
+  prove every each in firm.circuits {
+    fleet.get(each.name) == replay(unlogged(firm.policy, each), each.name, entries[..cut])
   }
+
+  prove every each in firm.circuits {
+    fleet.get(each.name) is some(circuit) and (circuit.latest <= today) == (each.since <= today)
+  } by {
+    replay_ends_by(unlogged(firm.policy, each), each.name, entries[..cut], today)
+  }
+
+  standings = standings_on(fleet, today)
 
   // Later entries are checked too, so that whether a log is accepted doesn't depend on the day.
-  for index in order {
-    if log[index].date > today { record(edit fleet, log, index) }
+  record_all(edit fleet, log, order[cut..])
+  prove every entry in entries { fleet.has(entry.circuit) }
+  prove every each in firm.circuits {
+    fleet.get(each.name) == replay(unlogged(firm.policy, each), each.name, entries)
   }
 
   Survey { standings, later_entries: log.count(entry => entry.date > today) }
+}
+
+spec fn pick(log: [Entry], indexes: [Int]) -> [Entry] {
+  require every index in indexes { 0 <= index < log.size }
+
+  indexes.map(index => log[index])
+}
+
+// What a circuit becomes when it's given those of the entries that have its name, or none if it
+// rejects one of them.
+spec fn replay(start: Circuit, name: Str, entries: [Entry]) -> Circuit? {
+  last = entries.last() else return start
+  circuit = try replay(start, name, entries[..entries.size - 1])
+  if last.circuit == name { recorded(circuit, last) } else { circuit }
+}
+
+// A claim can't call a method that edits, so `replay` reaches the real `record` through this.
+fn recorded(circuit: Circuit, entry: Entry) -> Circuit? {
+  var next = copy circuit
+  next.record(entry.date, entry.event) catch _ { return none }
+  next
+}
+
+// Each entry is for one of the firm's circuits, and no circuit rejects one.
+spec fn Firm.accepts(self, entries: [Entry]) -> Bool {
+  (every entry in entries {
+    any each in @circuits { each.name == entry.circuit }
+  })
+    and every each in @circuits {
+      replay(unlogged(@policy, each), each.name, entries) is not none
+    }
 }
 
 // Returns the positions of the log's entries, in the order that they happened.
@@ -106,6 +183,12 @@ spec fn unlogged(policy: Policy, equipment: Equipment) -> Circuit {
 
 fn register(firm: Firm) -> Map<Text, Circuit> {
   claim fails == firm.has_duplicate()
+  claim if succeeds {
+    every name: Text {
+      result.has(name) == any each in firm.circuits { each.name == name }
+    }
+  }
+
   claim if succeeds { result.keys() == firm.circuits.map(each => each.name) }
   claim if succeeds {
     every each in firm.circuits { result.get(each.name) == unlogged(firm.policy, each) }
@@ -122,7 +205,68 @@ fn register(firm: Firm) -> Map<Text, Circuit> {
   fleet
 }
 
+fn standings_on(fleet: Map<Text, Circuit>, today: Date) -> Map<Text, Standing> {
+  claim every name, circuit in fleet {
+    if circuit.latest <= today {
+      circuit.standing(today) returns standing and result.get(name) == standing
+    }
+  }
+
+  claim every name, _ in result { fleet.get(name) is some(circuit) and circuit.latest <= today }
+
+  var standings = Map<Text, Standing>()
+  for name, circuit in fleet {
+    if circuit.latest > today { continue }
+    standings[name] = circuit.standing(today) catch _ { panic("nothing later was recorded") }
+  }
+
+  standings
+}
+
+fn record_all(edit fleet: Map<Text, Circuit>, log: [Entry], indexes: [Int]) {
+  proved require every index in indexes { 0 <= index < log.size }
+
+  spec entries = pick(log, indexes)
+
+  claim every name: Text { fleet.has(name) == (old fleet).has(name) }
+  claim succeeds
+    == ((every entry in entries { (old fleet).has(entry.circuit) })
+      and every name, start in old fleet { replay(start, name, entries) is not none })
+  claim if succeeds {
+    every name, start in old fleet { fleet.get(name) == replay(start, name, entries) }
+  }
+
+  for at, index in indexes {
+    invariant every name: Text { fleet.has(name) == (old fleet).has(name) }
+    invariant every entry in entries[..at] { (old fleet).has(entry.circuit) }
+    invariant every name, start in old fleet {
+      fleet.get(name) == replay(start, name, entries[..at])
+    }
+
+    prove entries[..at + 1][..at] == entries[..at]
+    prove every name, start in old fleet {
+      if replay(start, name, entries[..at + 1]) is none { replay(start, name, entries) is none }
+    } by {
+      replay_in_two(start, name, entries, at + 1)
+    }
+
+    record(edit fleet, log, index)
+  }
+}
+
 fn record(edit fleet: Map<Text, Circuit>, log: [Entry], index: Size) {
+  proved require index < log.size
+
+  spec own = log[index].circuit
+
+  claim every name: Text { fleet.has(name) == (old fleet).has(name) }
+  claim every name: Text { name == own or fleet.get(name) == (old fleet).get(name) }
+  claim if (old fleet).get(own) is some(circuit) and recorded(circuit, log[index]) is some(next) {
+    succeeds and fleet.get(own) == next
+  } else {
+    fails
+  }
+
   entry = log[index]
   edit circuit = fleet.get(entry.circuit) else fail BadEntry { index, reason: :unknown_circuit }
   circuit.record(entry.date, entry.event) catch problem {
