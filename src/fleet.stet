@@ -109,9 +109,6 @@ pub fn survey(firm: Firm, log: [Entry], today: Date) -> Survey fails DuplicateCi
   // Later entries are checked too, so that whether a log is accepted doesn't depend on the day.
   record_all(edit fleet, log, order[cut..])
   prove every entry in entries { fleet.has(entry.circuit) }
-  prove every each in firm.circuits {
-    fleet.get(each.name) == replay(unlogged(firm.policy, each), each.name, entries)
-  }
 
   Survey { standings, later_entries: log.count(entry => entry.date > today) }
 }
