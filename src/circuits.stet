@@ -51,7 +51,8 @@ pub type Circuit {
   // Whether the rate has gone over the limit, with no repair closed since.
   is_over_limit: Bool = false,
   gas: gas.Ledger = gas.Ledger(),
-  // The leakage since the last repair that ended a spell over the limit.
+  // The leakage since the last repair that ended a spell over the limit. Each top-up drops the part
+  // that's over a year old, which no rate counts, so that it can't overflow.
   unrepaired_grams: Size = 0,
   history: replacement.History = replacement.History(),
   findings: List<Finding> = [],
@@ -62,6 +63,10 @@ pub type Circuit {
     (@schedule.regime is :extra_during_repair) == (@repair is not none)
   }
   claim @gas.held <= @capacity
+  claim @unrepaired_grams <= max_grams_in_year
+  claim every day: Date {
+    if time.days_between(@latest, day) >= 0 { @gas.year_total(day) <= max_grams_in_year }
+  }
   claim every day: Date {
     if time.days_between(@latest, day) >= 0 and @leaks_over_limit(day) { @is_over_limit }
   }
@@ -106,6 +111,7 @@ pub fn Circuit.new(policy: Policy, capacity: Grams, since: Date) -> Circuit {
 // Records one entry. Entries come in order of date, and those of one day in the order they
 // happened.
 pub fn Circuit.record(edit self, date: Date, event: Event) fails Problem {
+  claim never panics
   claim if fails { identical(self, old self) }
   claim fails == (old self).is_impossible(date, event)
   claim @policy == old @policy and @capacity == old @capacity
@@ -130,10 +136,16 @@ pub fn Circuit.record(edit self, date: Date, event: Event) fails Problem {
     }
   }
 
-  // Leakage is held against the limit until the repair that it called for has closed.
+  // Leakage is held against the limit until its repair has closed, or it's a year old.
   claim if succeeds {
     @unrepaired_grams
-      == if old @is_over_limit and @repair is none { 0 } else { old @unrepaired_grams + leaked }
+      == if old @is_over_limit and @repair is none {
+        0
+      } else if leaked > 0 {
+        min(old @unrepaired_grams + leaked, @gas.year_total(date))
+      } else {
+        old @unrepaired_grams
+      }
   }
 
   // Gas opens a repair exactly when it takes the rate over the limit.
@@ -197,13 +209,21 @@ pub fn Circuit.record(edit self, date: Date, event: Event) fails Problem {
   }
 
   // An inspection sets the date of the next, and a rate over the limit can bring that forward.
-  claim if succeeds {
-    days_left = time.days_between(date, old @schedule.due)
-    time.days_between(date, @schedule.due) == match event {
-      :tested(:inspection, _) if @schedule.regime is :normal => @policy.inspection_days
-      :tested(:inspection, _) => @policy.extra_inspection_days
-      _ if leaked > 0 and @leaks_over_limit(date) => min(days_left, @policy.extra_inspection_days)
-      else => days_left
+  claim if succeeds and event is :tested(:inspection, _) {
+    time.days_between(date, @schedule.due)
+      == if @schedule.regime is :normal {
+        @policy.inspection_days
+      } else {
+        @policy.extra_inspection_days
+      }
+  }
+
+  claim if succeeds and event is not :tested(:inspection, _) {
+    if leaked > 0 and @leaks_over_limit(date) {
+      time.days_between(date, @schedule.due)
+        == min(time.days_between(date, old @schedule.due), @policy.extra_inspection_days)
+    } else {
+      @schedule.due == old @schedule.due
     }
   }
 
@@ -299,6 +319,9 @@ fn Circuit.check(self, date: Date, event: Event) {
   if date < @latest { fail Problem.too_early(@latest) }
   if @is_retired and event is not :recovered(_) { fail Problem.already_retired }
 
+  prove time.days_between(@latest, date) >= 0
+  prove @gas.year_total(date) <= max_grams_in_year
+
   // A slip of the pen here would hide that much leakage later.
   room = @capacity - @gas.held
   if event is :recovered(grams) and grams > room { fail Problem.more_than_it_holds(room) }
@@ -308,7 +331,7 @@ fn Circuit.check(self, date: Date, event: Event) {
 }
 
 fn Circuit.add_gas(edit self, date: Date, grams: Grams) {
-  proved require date == @latest
+  proved require date == @latest and @gas.year_total(date) + grams <= max_grams_in_year
 
   ban = @ban(date)
   leaked = @gas.add(date, grams)
@@ -318,8 +341,8 @@ fn Circuit.add_gas(edit self, date: Date, grams: Grams) {
     @findings.push(Finding { date, lapse: :banned_refill(leaked, reason) })
   }
 
-  @unrepaired_grams += leaked
   leaked_in_year = @gas.leaked_in_year(date)
+  @unrepaired_grams = min(@unrepaired_grams + leaked, leaked_in_year)
   @history.record_rate(@policy, date, share_of(@capacity, leaked_in_year))
   if unrepaired_rate(@capacity, leaked_in_year, @unrepaired_grams) > @policy.leak_limit_percent {
     if not @is_over_limit { @history.record_leak(@policy, date) }
@@ -369,6 +392,7 @@ spec fn is_overdue(repair: Repair, today: Date) -> Bool {
 
 // Returns the standing on `today`, which can't be before the latest entry.
 pub fn Circuit.standing(self, today: Date) -> Standing fails Problem {
+  claim never panics
   claim fails == (today < @latest)
   claim if succeeds {
     result.leaked_in_year == @gas.year_total(today)

@@ -82,6 +82,16 @@ test "the largest yearly leakage has a rate, and a gram more is rejected" {
   expect circuit.record(day(0), :added(1)) fails :too_much_gas
 }
 
+// If it did, 721 such years would overflow.
+test "the largest yearly leakage doesn't pile up under a repair that never closes" {
+  var circuit = Circuit.new(firm, 1, day(0))
+  for year in 0..2 {
+    for _ in 0..100_000 { circuit.record(day(year * 365), :added(1_000_000_000)) }
+  }
+
+  expect circuit.unrepaired_grams == max_grams_in_year
+}
+
 test "a refill is allowed up to the deadline, and not after it" {
   circuit = after([(0, :added(2000)), (1, :repaired)])
   expect circuit.standing(day(30)).ban is none

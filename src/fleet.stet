@@ -52,6 +52,8 @@ Reason is Shown {
 // Returns each circuit's standing at the end of `today`. The log may be in any order of dates, but
 // one day's entries for a circuit have to be in the order that they happened.
 pub fn survey(firm: Firm, log: [Entry], today: Date) -> Survey fails DuplicateCircuit | BadEntry {
+  claim never panics
+
   // A log is accepted exactly when none of its entries is impossible, whatever day is asked for.
   claim if firm.has_duplicate() {
     fails DuplicateCircuit
@@ -84,8 +86,10 @@ pub fn survey(firm: Firm, log: [Entry], today: Date) -> Survey fails DuplicateCi
 
   var fleet = register(firm)
   order = order_of(log)
-  cut = order.partition_point(index => log[index].date <= today)
+  later_entries = log.count(entry => entry.date > today)
+  cut = log.size - later_entries
   spec entries = pick(log, order)
+  proof later_entries_come_last(log, order, today)
   proof cut_is_at_day(log, order, cut, today)
   prove every each in firm.circuits {
     can_be_cut(unlogged(firm.policy, each), each.name, entries, cut)
@@ -110,7 +114,7 @@ pub fn survey(firm: Firm, log: [Entry], today: Date) -> Survey fails DuplicateCi
   record_all(edit fleet, log, order[cut..])
   prove every entry in entries { fleet.has(entry.circuit) }
 
-  Survey { standings, later_entries: log.count(entry => entry.date > today) }
+  Survey { standings, later_entries }
 }
 
 spec fn pick(log: [Entry], indexes: [Int]) -> [Entry] {

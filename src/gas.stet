@@ -21,6 +21,9 @@ pub spec fn Ledger.year_total(self, day: Date) -> Int { counted(@losses, day) }
 
 // `today` is no earlier than the latest addition.
 pub fn Ledger.leaked_in_year(self, today: Date) -> Size {
+  proved require @year_total(today) <= 1 << 56
+
+  claim never panics
   claim result == @year_total(today)
 
   // Waiting never raises it.

@@ -19,6 +19,9 @@ internal fn Schedule.new(policy: Policy, since: Date) -> Schedule {
 
 // Extra inspections never put off one that was due sooner.
 internal fn Schedule.start_extra(edit self, policy: Policy, today: Date) {
+  claim time.days_between(today, @due)
+    == min(time.days_between(today, old @due), policy.extra_inspection_days)
+
   @regime = :extra_during_repair
   first_extra = days_after(today, policy.extra_inspection_days)
   if first_extra < @due { @due = first_extra }

@@ -32,6 +32,11 @@ internal spec fn History.leaks_within(self, days: Int, day: Date) -> Int {
 internal fn History.record_leak(edit self, policy: Policy, today: Date) {
   proved require @has_none_after(today)
 
+  claim if old @deadline is none {
+    (@deadline is not none)
+      == ((old self).leaks_within(policy.repeat_days, today) + 1 >= policy.replace_after_leaks)
+  }
+
   if @deadline is not none { return }
 
   @leaks.push(today)

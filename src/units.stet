@@ -26,6 +26,9 @@ pub fn days_after(start: Date, days: Days) -> time.Date {
 // any amount compares as over it, and prints that way too.
 pub fn share_of(capacity: Grams, grams: Size) -> Percent {
   claim (result.units - 1) * capacity < grams * 10_000 <= result.units * capacity
+  claim every limit: Percent {
+    (result > limit) == (grams * 10_000 > limit.units * capacity)
+  }
 
   Percent.units((grams * 10_000).ceil_div(capacity))
 }

@@ -19,6 +19,27 @@ proof fn replay_in_two(start: Circuit, name: Str, entries: [Entry], cut: Int) {
   if cut < entries.size { replay_in_two(start, name, entries[..entries.size - 1], cut) }
 }
 
+// Counting the later entries says where to cut the sorted log.
+proof fn later_entries_come_last(log: [Entry], order: [Int], day: Date) {
+  require is_permutation(order, range_list(0, log.size)),
+    every index in order { 0 <= index < log.size }
+  require every later in 0..order.size {
+    every earlier in 0..later { log[order[earlier]].date <= log[order[later]].date }
+  }
+
+  spec cut = log.size - log.count(entry => entry.date > day)
+
+  claim every at, index in order { (log[index].date <= day) == (at < cut) }
+
+  first = order.find_where(index => log[index].date > day) else order.size
+  prove every at, index in order { (log[index].date <= day) == (at < first) }
+  prove order[..first].count(index => log[index].date > day) == 0
+  prove order[first..].count(index => log[index].date > day) == order.size - first
+  prove order.count(index => log[index].date > day) == order.size - first
+  prove range_list(0, log.size).count(index => log[index].date > day) == order.size - first
+  prove first == cut
+}
+
 // In date order, the entries up to a day are those before the cut.
 proof fn cut_is_at_day(log: [Entry], order: [Int], cut: Int, day: Date) {
   require 0 <= cut <= order.size, every index in order { 0 <= index < log.size }
