@@ -1,7 +1,7 @@
 // The library's front door: the standing of all of a firm's circuits, from one shared log.
 pub module
 
-part proofs/fleet
+part proofs/fleet, proofs/fleet_harms
 
 import json { Json }
 import ./circuits { Circuit, Standing }
@@ -53,6 +53,7 @@ Reason is Shown {
 // one day's entries for a circuit have to be in the order that they happened.
 pub fn survey(firm: Firm, log: [Entry], today: Date) -> Survey fails DuplicateCircuit | BadEntry {
   claim never panics
+  claim terminates
 
   // A log is accepted exactly when none of its entries is impossible, whatever day is asked for.
   claim if firm.has_duplicate() {
@@ -67,8 +68,8 @@ pub fn survey(firm: Firm, log: [Entry], today: Date) -> Survey fails DuplicateCi
     every each in firm.circuits {
       if each.since <= today {
         replay(unlogged(firm.policy, each), each.name, so_far) is some(circuit)
-          and circuit.standing(today) returns standing
-          and result.standings.get(each.name) == standing
+          and result.standings.has(each.name)
+          and result.standings.get(each.name) == standing_of(circuit, today)
       }
     }
   }
@@ -126,6 +127,15 @@ spec fn pick(log: [Entry], indexes: [Int]) -> [Entry] {
 // What a circuit becomes when it's given those of the entries that have its name, or none if it
 // rejects one of them.
 spec fn replay(start: Circuit, name: Str, entries: [Entry]) -> Circuit? {
+  claim if result is some(circuit) { circuit.policy == start.policy }
+  claim if result is some(circuit) {
+    every entry in entries {
+      if entry.circuit == name and entry.event is :retired { circuit.is_retired }
+    }
+  }
+
+  claim if (every entry in entries { entry.circuit != name }) { result == start }
+
   last = entries.last() else return start
   circuit = try replay(start, name, entries[..entries.size - 1])
   if last.circuit == name { recorded(circuit, last) } else { circuit }
@@ -207,21 +217,24 @@ fn register(firm: Firm) -> Map<Text, Circuit> {
 }
 
 fn standings_on(fleet: Map<Text, Circuit>, today: Date) -> Map<Text, Standing> {
-  claim every name, circuit in fleet {
-    if circuit.latest <= today {
-      circuit.standing(today) returns standing and result.get(name) == standing
-    }
+  claim every name: Text {
+    result.has(name) == (fleet.get(name) is some(circuit) and circuit.latest <= today)
   }
 
-  claim every name, _ in result { fleet.get(name) is some(circuit) and circuit.latest <= today }
+  claim every name, circuit in fleet { result.get(name) == standing_of(circuit, today) }
 
   var standings = Map<Text, Standing>()
   for name, circuit in fleet {
-    if circuit.latest > today { continue }
-    standings[name] = circuit.standing(today) catch _ { panic("nothing later was recorded") }
+    if standing_of(circuit, today) is some(standing) { standings[name] = standing }
   }
 
   standings
+}
+
+// This is none for a circuit whose record begins after that day.
+fn standing_of(circuit: Circuit, today: Date) -> Standing? {
+  if circuit.latest > today { return none }
+  circuit.standing(today) catch _ { panic("nothing later was recorded") }
 }
 
 fn record_all(edit fleet: Map<Text, Circuit>, log: [Entry], indexes: [Int]) {

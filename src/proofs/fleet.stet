@@ -67,3 +67,9 @@ proof fn replay_ends_by(start: Circuit, name: Str, entries: [Entry], day: Date) 
     replay_ends_by(start, name, entries[..entries.size - 1], day)
   }
 }
+
+proof fn sorting_keeps_entries(log: [Entry]) {
+  claim is_permutation(pick(log, order_of(log)), log)
+
+  prove range_list(0, log.size).map(index => log[index]) == log
+}
