@@ -10,17 +10,31 @@ import ./repairs { Repair }
 import ./replacement { Outlook }
 
 pub fn describe_all(survey: Survey, today: time.Date) -> Text {
-  var text = "Standing on {today}\n"
-  if survey.later_entries > 0 {
-    text += "Not counted: {survey.later_entries.with_noun("later entry", "later entries")} in the log\n"
-  }
+  // After its heading, it's each circuit's own description, once and in order.
+  claim result
+    == heading(survey.later_entries, today) + survey.standings.entry_list()
+      .flat_map(each => "\n{describe(each.key, each.value, today)}".bytes)
 
+  var text = heading(survey.later_entries, today)
   for name, standing in survey.standings { text += "\n{describe(name, standing, today)}" }
+  text
+}
+
+fn heading(later_entries: Size, today: time.Date) -> Text {
+  var text = "Standing on {today}\n"
+  if later_entries > 0 {
+    text += "Not counted: {later_entries.with_noun("later entry", "later entries")} in the log\n"
+  }
 
   text
 }
 
 pub fn describe(name: Str, standing: Standing, today: time.Date) -> Text {
+  // The line below the name says whether a refill is allowed, and if not, why.
+  claim result.starts_with(
+    printf.replace_control_chars(name).bytes + "\n".bytes + refill_line(standing.ban)
+  )
+
   var text = "{printf.replace_control_chars(name)}\n"
   text += row(
     "Refill",
@@ -46,6 +60,15 @@ pub fn describe(name: Str, standing: Standing, today: time.Date) -> Text {
   }
 
   text
+}
+
+spec fn refill_line(ban: Ban?) -> [u8] {
+  match ban {
+    none => "  Refill      allowed\n"
+    some(:retired) => "  Refill      refused: the circuit is retired\n"
+    some(:replacement_overdue) => "  Refill      refused: its replacement is overdue\n"
+    some(:repair_overdue) => "  Refill      refused: its repair is overdue\n"
+  }
 }
 
 fn row(label: Str, value: Str) -> Text { "  {label.pad_end(12)}{value}\n" }

@@ -49,3 +49,23 @@ test "a name can't forge a line" {
   standing = Circuit(firm, 1, day(0)).standing(day(0))
   expect describe("a\n  Refill\u{1b}[2J", standing, day(0)).lines().size == 7
 }
+
+test "a replacement refuses refills from the day after it's due, ahead of a late repair" {
+  log: List<(Int, Event)> = [(0, :added(13_000))]
+  expect report_on(365, log).contains("refused: its repair is overdue\n")
+  expect report_on(365, log).contains("replace, due 2027-01-01\n")
+  expect report_on(366, log).contains("refused: its replacement is overdue\n")
+  expect report_on(366, log).contains("replace, OVERDUE, was due 2027-01-01\n")
+}
+
+test "any standing has one verdict on refills, and all its lapses" (
+  standing: Standing,
+  today: time.Date,
+) {
+  text = describe("north", standing, today)
+  expect text.count("  Refill ") == 1
+  expect text.contains("allowed") == (standing.ban is none)
+  expect text.count("  Lapse ") == standing.findings.size
+  expect text.contains("  Owed ") == (standing.ban is not some(:retired))
+  if standing.repair is not none { expect not text.contains("no repair or test") }
+}
