@@ -37,6 +37,14 @@ fn local_today() -> Date {
 }
 
 fn survey_files(options: Options, today: Date) -> Survey {
+  // The survey is of the firm and all of the entries that were read.
+  claim before fleet.survey(surveyed, entries, _) {
+    last json.decode_strict<Firm> returned decoded
+      and surveyed == decoded
+      and last logbook.parse returned parsed
+      and entries == parsed.entries
+  }
+
   firm_text = read(options.firm)
   log_text = read(options.log)
   firm = json.decode_strict<Firm>(firm_text) catch e {
@@ -55,6 +63,27 @@ fn survey_files(options: Options, today: Date) -> Survey {
 }
 
 fn run(options: Options) {
+  // What's printed is the report of that survey, for the day and any circuit that were asked for.
+  claim before report.describe_all(shown, day) {
+    last fleet.survey(_, _, surveyed_on) returned found
+      and surveyed_on == day
+      and (options.on is none or options.on == surveyed_on)
+      and shown.later_entries == found.later_entries
+      and every name: Text {
+        if options.circuit is none or options.circuit == name {
+          shown.standings.get(name) == found.standings.get(name)
+        } else {
+          not shown.standings.has(name)
+        }
+      }
+  }
+
+  claim before io.write_stdout(output) {
+    last report.describe_all returned text and output == text.bytes
+  }
+
+  claim if succeeds { io.write_stdout returned _ }
+
   today = options.on else local_today()
   var survey = survey_files(options, today)
   if options.circuit is some(wanted) {

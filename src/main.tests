@@ -44,6 +44,33 @@ test "one circuit on an earlier day" with scenarios {
   })
 }
 
+test "a refill is allowed on a deadline's day and refused on the next, in an unsorted log"
+    with scenarios {
+  (on, verdict) = each(
+    ("2026-07-01", "allowed"),
+    ("2026-07-02", "refused: its repair is overdue"),
+    ("2026-08-01", "allowed"),
+    ("2026-08-11", "allowed"),
+    ("2026-08-12", "refused: its repair is overdue"),
+    ("2026-09-01", "allowed"),
+    ("2027-06-01", "allowed"),
+    ("2027-06-02", "refused: its replacement is overdue"),
+    ("2027-07-01", "refused: the circuit is retired"),
+  )
+  late_sheet = """
+    2027-07-01,server-room,retired,,Ana
+    2026-08-01,server-room,repaired,,Ben
+    2026-09-01,server-room,follow_up_passed,,Chi
+    2026-06-01,server-room,added,15001,Ana
+    2026-08-01,server-room,initial_passed,,Ben
+    """
+  with_tool(() => {
+    write_file("log", "{example_log}{late_sheet}\n")
+    output = run_command("firm log --on {on} --circuit server-room").stdout
+    expect output.contains("\nserver-room\n  Refill      {verdict}\n")
+  })
+}
+
 test "a mistake in the log is reported by its line, with no standings" with scenarios {
   (row, message) = each(
     ("2026-05-01,attic,added,1,", "line 21: attic: the firm has no such circuit"),
