@@ -79,6 +79,17 @@ test "a mistake in the log is reported by its line, with no standings" with scen
       "line 21: cold-store: the circuit's record takes no date before 2026-02-01",
     ),
     ("2026-05-19,server-room,added,0.5,", "grams: must be a whole number, on line 21"),
+    ("2026-05-19,server-room,added,,", "line 21: gas that's added or recovered needs its grams"),
+    ("2026-05-19,server-room,repaired,5,", "line 21: only gas that's added or recovered has grams"),
+    // These two are fine themselves, and make an earlier line with a later date impossible.
+    (
+      "2026-05-01,server-room,recovered,1,",
+      "line 7: server-room: more gas was recovered than the 11999 g that the circuit could hold",
+    ),
+    (
+      "2026-05-01,server-room,retired,,",
+      "line 8: server-room: the circuit is retired, so gas can only be recovered from it",
+    ),
   )
   with_tool(() => {
     write_file("log", "{example_log}{row}\n")
