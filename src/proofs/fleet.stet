@@ -32,12 +32,8 @@ proof fn later_entries_come_last(log: [Entry], order: [Int], day: Date) {
   claim every at, index in order { (log[index].date <= day) == (at < cut) }
 
   first = order.find_where(index => log[index].date > day) else order.size
-  prove every at, index in order { (log[index].date <= day) == (at < first) }
-  prove order[..first].count(index => log[index].date > day) == 0
   prove order[first..].count(index => log[index].date > day) == order.size - first
   prove order.count(index => log[index].date > day) == order.size - first
-  prove range_list(0, log.size).count(index => log[index].date > day) == order.size - first
-  prove first == cut
 }
 
 // In date order, the entries up to a day are those before the cut.

@@ -34,7 +34,6 @@ pub proof fn retirement_is_never_missed(
     found.standings.get(each.name) is some(standing) and standing.ban == :retired
   }
 
-  sorting_keeps_entries(log)
   so_far = pick(log, order_of(log)).filter(other => other.date <= today)
   prove so_far.has(entry)
   prove if replay(unlogged(firm.policy, each), each.name, so_far) is some(circuit) {
