@@ -118,6 +118,7 @@ pub fn survey(firm: Firm, log: [Entry], today: Date) -> Survey fails DuplicateCi
   Survey { standings, later_entries }
 }
 
+// The entries at these positions.
 spec fn pick(log: [Entry], indexes: [Int]) -> [Entry] {
   require every index in indexes { 0 <= index < log.size }
 
@@ -233,6 +234,9 @@ fn standings_on(fleet: Map<Text, Circuit>, today: Date) -> Map<Text, Standing> {
 
 // This is none for a circuit whose record begins after that day.
 fn standing_of(circuit: Circuit, today: Date) -> Standing? {
+  // The claims of `survey` call this too, so without this line a slip here would be in both.
+  claim if result is some(standing) { standing == circuit.standing(today) }
+
   if circuit.latest > today { return none }
   circuit.standing(today) catch _ { panic("nothing later was recorded") }
 }
