@@ -24,6 +24,30 @@ test "other columns, spaces and blank lines are skipped, and lines keep their nu
   expect logbook.lines == [3, 5]
 }
 
+test "every row is read in its place, even one that repeats the row above" (
+  rows: List<(Date, u8, Event)>,
+) {
+  var text = "date,circuit,event,grams\n", entries = List<Entry>()
+  for (date, number, event) in rows {
+    cells: Text = match event {
+      :added(grams) => "added,{grams}"
+      :recovered(grams) => "recovered,{grams}"
+      :repaired => "repaired,"
+      :tested(kind, outcome) => "{kind.name}_{outcome.name},"
+      :retired => "retired,"
+    }
+
+    for _ in 0..=number % 2 {
+      text += "{date},\"Roof, unit {number}\",{cells}\n"
+      entries.push(Entry { date, circuit: "Roof, unit {number}", event })
+    }
+  }
+
+  logbook = parse(text)
+  expect logbook.entries == entries and logbook.lines.size == entries.size
+  for index, line in logbook.lines { expect line == index + 2 }
+}
+
 test "grams are whole and positive" {
   grams = each("0", "-5", "1.5", "1.500", "2kg", "1000000001", "99999999999999999999")
   expect parse_row("2026-01-03,north,added,{grams}") fails csv.RecordError {
