@@ -41,6 +41,8 @@ test "one circuit on an earlier day" with scenarios {
       """
     expect run_command("firm log --on 2026-04-10 --circuit attic")
       == failure(1, "there's no circuit called attic on 2026-04-10")
+    expect run_command("firm log --on 2026-04-10 --circuit cold")
+      == failure(1, "there's no circuit called cold on 2026-04-10")
   })
 }
 
