@@ -26,12 +26,13 @@ SPEC.md is a short brief, so these were decided without the owner.
 - More work after an initial test needs a new initial test. Passing it again without new work doesn't move the follow-up test's date.
 - Late tests still close a repair. A late initial test allows refills again until the follow-up test is overdue.
 - A verification test that passes out of turn, and a refill that should have been refused, are listed as lapses for good. The refill still counts as leakage.
+- If a refill is refused for several reasons, the one given is retirement, or else an overdue replacement.
 - Putting back a circuit's own recovered gas isn't a refill, so it's no lapse while refills are refused.
 - The first extra inspection is counted from the day that the rate went over the limit, unless one was due sooner. A verification test isn't an inspection.
 - Any new repair starts the quiet period again. A missed inspection shows as overdue, but doesn't refuse refills or lengthen the quiet period.
 - Advice to plan a replacement lapses as the leaks get older than `repeat_days`.
 - Retiring a circuit closes no repair, but nothing more is owed on it, and only recovery can be logged. Its replacement is a new circuit, with a new name.
-- One impossible entry rejects the whole log, whatever day is asked for, since a standing without it could be wrong. That's an entry for an unknown circuit, one before its `since` or after its retirement, or more gas recovered and not put back than its capacity.
+- One impossible entry rejects the whole log, whatever day is asked for, since a standing without it could be wrong. That's an entry for an unknown circuit, one before its `since` or after its retirement, or more gas recovered and not put back than its capacity. The earliest by date is the one that's named.
 - Entries after the day that's asked for don't count, and the report says how many there are in the whole log. A circuit whose `since` is after that day is left out.
 - Circuits' names have to match exactly, apart from spaces around a cell of the log.
 - So that nothing overflows, an amount is at most 1,000 tonnes, a circuit's additions in a year at most 100 million tonnes, a period at most 36,500 days, and a date no later than the year 9000.

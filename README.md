@@ -59,17 +59,35 @@ fn may_refill_after_service(policy: Policy, serviced: Date, today: Date) -> Bool
 ```
 
 ## What's proved
-These hold for every policy and every series of entries that a `Circuit` accepts. The claims are in src/circuits.stet and src/proved.stet.
-- Gas that's recovered and put back is never leakage. Every other gram that's added is, for exactly 365 days, and the rate is that share of the capacity, rounded up to a hundredth of a percent.
-- A top-up opens a repair exactly when none is open and it takes the rate over the limit. A standing never shows the rate since repair over the limit with no repair open, or with normal inspections.
+**One circuit.** These hold for every policy and every series of entries that a `Circuit` accepts. The claims are in src/circuits.stet and src/proved.stet.
+- A new circuit is in service and on normal inspections, with no leakage, repair, lapse or replacement deadline.
+- Gas that's recovered and put back is never leakage, and once it's back, no part of a standing shows that servicing. Every other gram that's added is leakage, for exactly 365 days, and the rate is that share of the capacity, rounded up to a hundredth of a percent.
+- A top-up opens a repair exactly when none is open and it takes the rate over the limit. Otherwise only work or a failed test or inspection opens one. A standing never shows the rate since repair over the limit with no repair open, or with normal inspections.
 - A repair closes only after the work, a passed initial test and a passed follow-up test, in that order. A failed test sends it back to the work.
 - A repair's deadline never moves. A refill moves no follow-up test's date either, and never lifts a refusal.
 - A refill is allowed exactly when the circuit isn't retired, and neither a repair's next step nor a replacement is overdue.
-- Extra inspections end only when one passes, a whole quiet period after the last repair closed. Nothing but an inspection puts off the next one.
-- A replacement's deadline never moves once it's set.
+- Extra inspections start exactly when a top-up takes the rate over the limit. They end only when one passes, a whole quiet period after the last repair closed. Each inspection sets the next by the policy's interval, and nothing else puts it off.
+- A replacement's deadline is set exactly when a top-up takes the yearly rate over `chronic_percent`, or makes `replace_after_leaks` leaks in `repeat_days`. It's `replacement_days` after that top-up, and never moves. Until then, a plan is advised exactly while there are at least `plan_after_leaks` leaks in the last `repeat_days`.
+- The lapses are exactly the refills that were made while refused, and the verification tests that passed out of turn.
 - An entry that's rejected changes nothing.
 
-## What's only tested
-When a circuit is marked for replacement and by what date, the dates of inspections, and the list of lapses are tested by examples, and against a slow model on generated logs. Reading the files, sorting the log and giving each entry to its circuit, a circuit's own limit, and the report's wording are tested by examples. A script runs logs of a million entries, which take 1 to 5 seconds and up to 200 MB.
+**A firm's log.** These hold of `fleet.survey`, for every firm, log and day. The claims are in src/fleet.stet and src/proofs/fleet_harms.stet.
+- Each circuit that has begun by that day gets a standing, and no other does. It's that of a new `Circuit`, with its own limit if it has one, after just its own entries up to and including that day. Those go by date, and a day's stay in the log's order. So all of the above holds of it.
+- A log is accepted exactly when no two circuits share a name and no entry is impossible, whatever day is asked for.
+- A survey always ends, and never crashes, unless it runs out of memory. Nor do `Circuit.record` and `Circuit.standing` crash.
 
-The ranges of numbers and dates are checked as they're read. Freedom from crashes isn't proved: arithmetic that the compiler couldn't prove safe is checked at run time.
+**The report.** The claims are in src/report.stet and src/main.stet, and begin after the two files have been parsed.
+- The command surveys the firm and all the entries that it parsed, on the day given by `--on`. It prints the report of every standing, or of just the one that `--circuit` names.
+- The line below each circuit's name says "allowed" exactly when its standing allows a refill, and otherwise "refused", with the standing's reason.
+
+The proofs assume that Stet's libraries do what they say.
+
+## What's only tested
+- Reading the CSV is tested by examples, and on generated and damaged logs. Reading the firm's JSON and the options, finding today's date, the messages and the exit codes are tested by examples.
+- Which entry a rejected log is blamed on and why, and the order of the circuits, are tested on generated logs, against reading the log day by day.
+- The report's other lines are tested by examples, and on generated standings.
+- A script runs logs of a million entries. Measured by hand, they take 1 to 10 seconds and up to 200 MB.
+
+In case a claim misstates a rule, whole standings are also compared with a slow model, on generated logs, policies and capacities, through to retirement.
+
+The ranges of numbers and dates are checked at run time, as they're read. The parsers, the report and the command aren't proved free of crashes: arithmetic there that the compiler couldn't prove safe is checked at run time.
