@@ -70,6 +70,16 @@ test "a row that could be misread is rejected" {
   }
 }
 
+test "two ditto marks don't hide the entry between them" {
+  text = """
+    date,circuit,event,grams,technician
+    2026-06-01,north,added,100,Ana
+    2026-06-02,north,added,100,"
+    2026-06-03,north,added,5000,"
+    """
+  expect parse(text) fails BadRow
+}
+
 test "a log needs its header" {
   expect parse(each("", "2026-01-03,north,added,250\n")) fails :missing_column("date")
   expect parse("date,circuit,event,grams\n").entries.is_empty()
