@@ -80,6 +80,46 @@ test "two ditto marks don't hide the entry between them" {
   expect parse(text) fails BadRow
 }
 
+// What people type in a column of their own. Those that aren't sound have a quote with no partner.
+table Note   | typed: Str                              | is_sound: Bool {
+  empty      | ""                                      | true
+  plain      | "Ana"                                   | true
+  quoted     | `"valve, 3"" pipe"`                     | true
+  with_event | "\"at the flare, brazed,\r\nrepaired\"" | true
+  with_date  | "\"see the visit of\n2026-01-03\""      | true
+  with_both  | `"repaired, 2026-01-03"`                | true
+  ditto      | `"`                                     | false
+  unclosed   | `"as before`                            | false
+  inches     | `pipe of 3"`                            | false
+}
+
+type Column = Int where 0 <= it <= 4
+
+test "whatever is typed in a skipped column, every entry is read or the log is rejected" (
+  notes: [Note; 4],
+  column: Column,
+  is_crlf: Bool,
+) {
+  var text = ""
+  for number, note in notes {
+    var cells: List<Text> = if number == 0 {
+      ["date", "circuit", "event", "grams"]
+    } else {
+      ["{day(number)}", "north", "added", "{number}"]
+    }
+
+    cells.insert(column, note.typed)
+    text += cells.join(",") + if is_crlf { "\r\n" } else { "\n" }
+  }
+
+  logbook = parse(text) catch _ {
+    expect notes.any(note => not note.is_sound)
+    return
+  }
+
+  expect logbook.entries.map(entry => entry.event) == [:added(1), :added(2), :added(3)]
+}
+
 test "a log needs its header" {
   expect parse(each("", "2026-01-03,north,added,250\n")) fails :missing_column("date")
   expect parse("date,circuit,event,grams\n").entries.is_empty()
