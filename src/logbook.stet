@@ -2,6 +2,7 @@
 pub module
 
 import csv
+import time
 import ./events { Event }
 import ./fleet { Entry, Name }
 import ./units { Date, Grams }
@@ -9,7 +10,11 @@ import ./units { Date, Grams }
 // `lines` has the line that each entry came from, for messages.
 pub data Logbook { entries: List<Entry>, lines: List<Size> }
 
-pub type BadRow = needs_grams(line: Size) | takes_no_grams(line: Size) | missing_column(Text)
+pub type BadRow =
+  | needs_grams(line: Size)
+  | takes_no_grams(line: Size)
+  | missing_column(Text)
+  | hides_entry(line: Size)
 
 BadRow is Shown {
   fn text(self) -> Text {
@@ -17,6 +22,7 @@ BadRow is Shown {
       :needs_grams(line) => "line {line}: gas that's added or recovered needs its grams"
       :takes_no_grams(line) => "line {line}: only gas that's added or recovered has grams"
       :missing_column(name) => "the header has no column called {name}"
+      :hides_entry(line) => "line {line}: a quote runs on past this line, and hides another entry"
     }
   }
 }
@@ -45,8 +51,11 @@ pub fn parse(text: Str) -> Logbook fails BadRow | csv.ParseError | csv.RecordErr
     if not reader.names.any(found => found.trim() == name) { fail BadRow.missing_column(name) }
   }
 
+  if reader.names.any(hides_entry) { fail BadRow.hides_entry(reader.line) }
+
   var logbook = Logbook { entries: [], lines: [] }
   while reader.next() {
+    if reader.row.any(hides_entry) { fail BadRow.hides_entry(reader.line) }
     row = reader.decode<Row>(csv.RecordOptions { trim_cells: true })
     event = event_of(row, reader.line)
     logbook.entries.push(Entry { date: row.date, circuit: row.circuit, event })
@@ -54,6 +63,17 @@ pub fn parse(text: Str) -> Logbook fails BadRow | csv.ParseError | csv.RecordErr
   }
 
   logbook
+}
+
+// Two stray quotes, such as ditto marks, make one valid cell of all that's between them, and the
+// entries there would go uncounted. A real note may have several lines too, so this looks for what
+// were an entry's date and event.
+fn hides_entry(cell: Str) -> Bool {
+  if not cell.has('\n') { return false }
+
+  pieces = cell.split_in(ascii_set(",\n"))
+  pieces.any(piece => time.Date.parse(piece.trim()) is not none)
+    and pieces.any(piece => Word.from_name(piece.trim()) is not none)
 }
 
 fn event_of(row: Row, line: Size) -> Event {

@@ -77,7 +77,13 @@ test "two ditto marks don't hide the entry between them" {
     2026-06-02,north,added,100,"
     2026-06-03,north,added,5000,"
     """
-  expect parse(text) fails BadRow
+  expect parse(text) fails :hides_entry(3)
+}
+
+test "nor does a quote that opens in the header" {
+  expect parse(
+    "\ndate,circuit,event,grams,\"\n2026-06-01, north, added, 5,\"\n"
+  ) fails :hides_entry(2)
 }
 
 // What people type in a column of their own. Those that aren't sound have a quote with no partner.

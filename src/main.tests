@@ -83,6 +83,10 @@ test "a mistake in the log is reported by its line, with no standings" with scen
     ("2026-05-19,server-room,added,0.5,", "grams: must be a whole number, on line 21"),
     ("2026-05-19,server-room,added,,", "line 21: gas that's added or recovered needs its grams"),
     ("2026-05-19,server-room,repaired,5,", "line 21: only gas that's added or recovered has grams"),
+    (
+      "2026-05-19,server-room,added,5,\"\n2026-05-20,server-room,added,5000,\"",
+      "line 21: a quote runs on past this line, and hides another entry",
+    ),
     // These two are fine themselves, and make an earlier line with a later date impossible.
     (
       "2026-05-01,server-room,recovered,1,",
