@@ -119,6 +119,17 @@ test "a mistake in the firm's file is named" with scenarios {
   })
 }
 
+// The log's cells are trimmed, so the first would get no entries, and the second would get them
+// all.
+test "a circuit's name can't have a space around it" with scenarios {
+  with_tool(() => {
+    write_file("firm", example_firm.replace("roof-chiller", "server-room "))
+    write_file("log", "date,circuit,event,grams\n2026-06-01,server-room ,added,9000\n")
+    expect run_command("firm log --on 2027-01-08")
+      == failure(1, `firm: "circuits[0].name": can't begin or end with a space`)
+  })
+}
+
 test "a missing file or a wrong option exits with 2" with scenarios {
   with_tool(() => {
     expect run_command("firm x") == failure(2, `"x": no such file or folder`)
