@@ -48,6 +48,16 @@ test "every row is read in its place, even one that repeats the row above" (
   for index, line in logbook.lines { expect line == index + 2 }
 }
 
+test "every name that a circuit can have is read from a log as that name" (text: Text) {
+  edge = each("", " ", "\t", "\n", "\u{a0}", "\"", ",")
+  name = Name.of(each("{edge}{text}", "{text}{edge}")) else return
+
+  var log = csv.Writer.for_programs(',')
+  log.write_row(["date", "circuit", "event", "grams"])
+  log.write_row(["2026-01-03", name, "repaired", ""])
+  expect parse(log.take_text()).entries.map(entry => entry.circuit) == [name]
+}
+
 test "grams are whole and positive" {
   grams = each("0", "-5", "1.5", "1.500", "2kg", "1000000001", "99999999999999999999")
   expect parse_row("2026-01-03,north,added,{grams}") fails csv.RecordError {
