@@ -9,7 +9,9 @@ import ./events { Event }
 import ./policy { Limit, Policy }
 import ./units { Date, Grams }
 
-pub type Name = Text where not it.is_blank(), "can't be blank"
+// A log's cells are trimmed, so no entry could reach a name with a space around it.
+pub type Name = Text
+  where not it.is_blank(), "can't be blank", it == it.trim(), "can't begin or end with a space"
 
 pub data Equipment {
   name: Name,
