@@ -69,3 +69,70 @@ test "any standing has one verdict on refills, and all its lapses" (
   expect text.contains("  Owed ") == (standing.ban is not some(:retired))
   if standing.repair is not none { expect not text.contains("no repair or test") }
 }
+
+// The text after this label, on each line that has it.
+fn values_of(report: Str, label: Str) -> List<Text> {
+  report.lines().filter_map(line => "{(try line.strip_prefix("  {label} ")).trim()}")
+}
+
+fn expect_due(line: Str, date: time.Date, today: time.Date) {
+  expect line.contains("due {date}") and line.contains("OVERDUE") == (date < today)
+}
+
+// Any date in a standing may be the day asked for, or the day before it.
+fn telling_days(standing: Standing) -> List<time.Date> {
+  var days: List<time.Date> = [standing.schedule.due]
+  if standing.outlook is :replace_by(deadline) { days.push(deadline) }
+  if standing.repair is some(repair) {
+    days.push(repair.deadline)
+    if repair.next is :follow_up_test(date) { days.push(date) }
+  }
+
+  days + days.filter_map(date => date.plus_days(1))
+}
+
+test "a circuit in service shows each of its dates, as overdue just when it has passed" (
+  standing: Standing,
+) {
+  if standing.ban == :retired { return }
+
+  for today in telling_days(standing) {
+    text = describe("north", standing, today)
+    expect_due(values_of(text, "Inspection")[0], standing.schedule.due, today)
+    if standing.outlook is :replace_by(deadline) {
+      expect_due(values_of(text, "Outlook")[0], deadline, today)
+    }
+
+    if standing.repair is some(repair) {
+      date = if repair.next is :follow_up_test(own) { own } else { repair.deadline }
+      expect_due(values_of(text, "Owed")[0], date, today)
+    }
+  }
+}
+
+test "a top-up since the repair has its own rate, and one recovered gram is shown" {
+  text = report_on(2, [
+    (0, :added(2000)),
+    (1, :repaired),
+    (1, :tested(:initial, :passed)),
+    (1, :tested(:follow_up, :passed)),
+    (2, :added(500)),
+    (2, :recovered(1)),
+  ])
+  expect values_of(text, "Leak rate")
+    == ["25.00% a year (2,500 g), 5.00% since repair, limit 10.00%"]
+  expect values_of(text, "Recovered") == ["1 g hasn't been put back"]
+}
+
+test "a lapse names its own test or refusal" {
+  text = report_on(366, [(0, :added(13_000)), (1, :tested(:initial, :passed)), (366, :added(7))])
+  expect values_of(text, "Lapse") == [
+    "2026-01-02: initial test didn't count, as it wasn't the step owed",
+    "2027-01-02: 7 g added although refills were refused (its replacement is overdue)",
+  ]
+}
+
+test "a single later entry is mentioned" {
+  expect describe_all(Survey { standings: Map(), later_entries: 1 }, day(0))
+    == "Standing on 2026-01-01\nNot counted: 1 later entry in the log\n"
+}
