@@ -72,7 +72,10 @@ test "grams are whole and positive" {
 test "a row that could be misread is rejected" {
   expect parse_row("2026-01-03,north,added,") fails :needs_grams(2)
   expect parse_row("2026-01-03,north,recovered,") fails :needs_grams(2)
-  expect parse_row("2026-01-03,north,repaired,500") fails :takes_no_grams(2)
+  for word in Word.all.filter(word => word is not :added | :recovered) {
+    expect parse_row("2026-01-03,north,{word.name},500") fails :takes_no_grams(2)
+  }
+
   expect parse_row("2026-01-03,north,tested,") fails csv.RecordError { column: "event", .. }
   expect parse_row("{each("2026-02-30", "9001-01-01", "")},north,repaired,") fails csv.RecordError {
     column: "date",
@@ -137,6 +140,9 @@ test "whatever is typed in a skipped column, every entry is read or the log is r
 }
 
 test "a log needs its header" {
+  missing = each("date", "circuit", "event", "grams")
+  expect parse("date,circuit,event,grams\n".replace(missing, "note")) fails :missing_column(name)
+    and name == missing
   expect parse(each("", "2026-01-03,north,added,250\n")) fails :missing_column("date")
   expect parse("date,circuit,event,grams\n").entries.is_empty()
 }

@@ -107,6 +107,8 @@ test "a mistake in the firm's file is named" with scenarios {
   (right, wrong, message) = each(
     ("server-room", "cold-store", "two circuits are called cold-store"),
     ("40000", "0", "must be 1 to 1000000000"),
+    ("server-room", "", "can't be blank"),
+    (": 30,", ": 0,", "must be 1 to 36500"),
     (`_percent": 20`, `_percent": -1`, "can't be negative"),
     (`_percent": 20`, `": 20`, "Did you mean leak_limit_percent?"),
     (": 90", ": 900", "extra_inspection_days can't be above inspection_days"),

@@ -32,6 +32,9 @@ for zone in EAST-14 WEST+12; do
   grep -qx -e "Standing on $before" -e "Standing on $(TZ=$zone date +%F)" out
 done
 
+expect_exit 2 env TZ=Nowhere/Unknown "$PROGRAM" firm.json log.csv
+expect_text err 'Nowhere/Unknown'
+
 expect_exit 1 "$PROGRAM" firm.json firm.json
 expect_text err 'the header has no column called date'
 
