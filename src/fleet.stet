@@ -56,6 +56,7 @@ Reason is Shown {
 pub fn survey(firm: Firm, log: [Entry], today: Date) -> Survey fails DuplicateCircuit | BadEntry {
   claim never panics
   claim terminates
+  claim if fails BadEntry(bad) { bad.index < log.size }
 
   // A log is accepted exactly when none of its entries is impossible, whatever day is asked for.
   claim if firm.has_duplicate() {
@@ -248,6 +249,7 @@ fn record_all(edit fleet: Map<Text, Circuit>, log: [Entry], indexes: [Int]) {
 
   spec entries = pick(log, indexes)
 
+  claim if fails BadEntry(bad) { bad.index < log.size }
   claim every name: Text { fleet.has(name) == (old fleet).has(name) }
   claim succeeds
     == ((every entry in entries { (old fleet).has(entry.circuit) })
@@ -279,6 +281,7 @@ fn record(edit fleet: Map<Text, Circuit>, log: [Entry], index: Size) {
 
   spec own = log[index].circuit
 
+  claim if fails BadEntry(bad) { bad.index < log.size }
   claim every name: Text { fleet.has(name) == (old fleet).has(name) }
   claim every name: Text { name == own or fleet.get(name) == (old fleet).get(name) }
   claim if (old fleet).get(own) is some(circuit) and recorded(circuit, log[index]) is some(next) {

@@ -44,6 +44,9 @@ data Row { date: Date, circuit: Name, event: Word, grams: Grams? }
 Row is csv.Csv
 
 pub fn parse(text: Str) -> Logbook fails BadRow | csv.ParseError | csv.RecordError {
+  claim never panics
+  claim if succeeds { result.lines.size == result.entries.size }
+
   var reader = csv.named_reader(text, ',')
 
   // Without this, an empty file or a lone entry with no header would pass for a clean log.

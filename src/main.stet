@@ -104,6 +104,8 @@ fn report_error(exit_code: u8, message: Str) -> u8 {
 }
 
 fn main() -> u8 {
+  claim never panics
+
   options = cli.read<Options>("leak-standing") catch e { return cli.report(e) }
   run(options) catch failure {
     return match failure {

@@ -10,6 +10,8 @@ import ./repairs { Repair }
 import ./replacement { Outlook }
 
 pub fn describe_all(survey: Survey, today: time.Date) -> Text {
+  claim never panics
+
   // After its heading, it's each circuit's own description, once and in order.
   claim result
     == heading(survey.later_entries, today) + survey.standings.entry_list()
