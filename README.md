@@ -20,7 +20,7 @@ roof-chiller
   Lapse       2026-12-03: follow-up test didn't count, as it wasn't the step owed
 ```
 
-Without options, it reports on every circuit as of today. It exits with 0 after a report, whatever that says, with 1 for a mistake in the files or an unknown circuit, with 2 for a wrong option or an unreadable file, and with 3 if output was lost.
+Without options, it reports on every circuit as of today. It exits with 0 after a report, whatever that says, with 1 for a mistake in the files or an unknown circuit, with 2 for a wrong option or an unreadable file, and with 3 if the report couldn't be written. Both files have to be UTF-8.
 
 **The firm's file** is JSON, like [example/firm.json](example/firm.json). Each circuit has a `name`, a `capacity_grams`, a date `since` on which it was fully charged, and perhaps its own `leak_limit_percent`. The policy needs all of these:
 
@@ -43,7 +43,9 @@ Without options, it reports on every circuit as of today. It exits with 0 after 
 **The yearly rate** is the leakage of the last 365 days over the capacity. Leakage is the gas that's added beyond what was recovered from that circuit. Once the repair for a high rate closes, only later leakage is held against the limit. A refill is refused while a repair's next step or a replacement is overdue, and after retirement. [NOTES.md](NOTES.md) has the finer rules.
 
 ## Use the library
-The library reads no files and no clock. `fleet.survey(firm, entries, today)` gives every circuit's standing, and `logbook.parse` reads the entries from CSV. To follow one circuit, from a module in src/:
+The library reads no files and no clock. `fleet.survey(firm, entries, today)` gives every circuit's standing, and `logbook.parse` reads the entries from CSV. Another Stet project adds it with `stet add THIS-FOLDER/src firm/fleet`, and then writes `import firm/fleet` or `import firm/fleet/logbook`.
+
+To follow one circuit, from a module in src/:
 
 ```stet
 import ./circuits { Circuit }
@@ -64,7 +66,7 @@ fn may_refill_after_service(policy: Policy, serviced: Date, today: Date) -> Bool
 - Gas that's recovered and put back is never leakage, and once it's back, no part of a standing shows that servicing. Every other gram that's added is leakage, for exactly 365 days, and the rate is that share of the capacity, rounded up to a hundredth of a percent.
 - A top-up opens a repair exactly when none is open and it takes the rate over the limit. Otherwise only work or a failed test or inspection opens one. A standing never shows the rate since repair over the limit with no repair open, or with normal inspections.
 - A repair closes only after the work, a passed initial test and a passed follow-up test, in that order. A failed test sends it back to the work.
-- A repair's deadline never moves. A refill moves no follow-up test's date either, and never lifts a refusal.
+- A repair's deadline for the work and its initial test never moves. A refill moves no follow-up test's date either, and never lifts a refusal. More work and a new initial test do give the follow-up test a new date.
 - A refill is allowed exactly when the circuit isn't retired, and neither a repair's next step nor a replacement is overdue.
 - Extra inspections start exactly when a top-up takes the rate over the limit. They end only when one passes, a whole quiet period after the last repair closed. Each inspection sets the next by the policy's interval, and nothing else puts it off.
 - A replacement's deadline is set exactly when a top-up takes the yearly rate over `chronic_percent`, or makes `replace_after_leaks` leaks in `repeat_days`. It's `replacement_days` after that top-up, and never moves. Until then, a plan is advised exactly while there are at least `plan_after_leaks` leaks in the last `repeat_days`.
@@ -80,14 +82,16 @@ fn may_refill_after_service(policy: Policy, serviced: Date, today: Date) -> Bool
 - The command surveys the firm and all the entries that it parsed, on the day given by `--on`. It prints the report of every standing, or of just the one that `--circuit` names.
 - The line below each circuit's name says "allowed" exactly when its standing allows a refill, and otherwise "refused", with the standing's reason.
 
+**The command** never crashes, whatever its files and options hold, unless it runs out of memory. Nor do `logbook.parse` and `report.describe_all`.
+
 The proofs assume that Stet's libraries do what they say.
 
 ## What's only tested
-- Reading the CSV is tested by examples, and on generated and damaged logs. Reading the firm's JSON and the options, finding today's date, the messages and the exit codes are tested by examples.
+- Reading the CSV is tested by examples, and on generated and damaged logs. Those have stray quotes in skipped columns, and any name that a circuit can have. Reading the firm's JSON and the options, finding today's date, the messages and the exit codes are tested by examples.
 - Which entry a rejected log is blamed on and why, and the order of the circuits, are tested on generated logs, against reading the log day by day.
-- The report's other lines are tested by examples, and on generated standings.
+- The report's other lines are tested by examples. Their dates, and which are marked overdue, are tested on generated standings too.
 - A script runs logs of a million entries. Measured by hand, they take 1 to 10 seconds and up to 200 MB.
 
 In case a claim misstates a rule, whole standings are also compared with a slow model, on generated logs, policies and capacities, through to retirement.
 
-The ranges of numbers and dates are checked at run time, as they're read. The parsers, the report and the command aren't proved free of crashes: arithmetic there that the compiler couldn't prove safe is checked at run time.
+The ranges of numbers and dates are checked at run time, as they're read.
