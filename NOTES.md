@@ -4,17 +4,21 @@
 SPEC.md is a short brief, so these were decided without the owner.
 
 1. **How is a yearly rate worked out?** As the leakage of the last 365 days over the circuit's capacity. Some regulators instead scale the latest top-up to a year, which flags a fast leak sooner, but has no answer for a first top-up or for two on one day.
-2. **Does recovered gas ever stop counting as put back?** No. Whatever is added first replaces what was recovered from that circuit, however long ago and from whichever cylinder. So gas that's taken out for good, as after an overcharge, hides that much later leakage.
+2. **Does recovered gas ever stop counting as put back?** No. Whatever is added first replaces what was recovered from that circuit, however long ago and from whichever cylinder. So gas that's taken out for good, as after an overcharge, hides that much later leakage: 3 kg recovered from a 12 kg circuit, and 3 kg added four years on, is a rate of 0%. An event for gas that's disposed of would end that.
 3. **Is a refill allowed while a repair is open?** Yes, until the step that's owed is overdue, since the follow-up test needs a charged circuit. A firm that bans every refill before the repair needs a stricter rule.
 4. **Which are "both required tests"?** An initial test after the work, and then a follow-up test. They may be on one day.
 5. **What makes a repeat leaker?** Going over its limit again and again, or losing a large share of its capacity in a year. The firm sets the numbers. None of them is built in.
+6. **Can more be recovered than a circuit's capacity?** No, and that rejects the whole firm's log, since it's taken for a slip of the pen. But a true log can do it: add 500 g too much, take it out again, and later recover the full charge. The alternative is to accept it, and list it as a lapse on that circuit alone.
+7. **Can a repair stay open for ever, with refills allowed?** Yes. Logging work and a passed initial test gives the follow-up test a new date each time. Under the example's policy, doing so every 10 days lets a circuit lose 118% in a year with no refusal, lapse or advice to replace it. Only `chronic_percent` ends that. Likewise, new work or a failed test lifts the refusal for an overdue follow-up test, while the repair's own deadline hasn't passed. The alternative is one last date for the whole repair.
+8. **Does a high top-up after the initial test call for new work?** No, however much later it comes, since it may be the recharge after the repair. So work and an initial test in March, a top-up of 50% in January and then a passed follow-up test close the repair. The alternative is to ask for new work after any such top-up but the first, or once the follow-up test is overdue.
+9. **What if one day's entries are out of order, or one is logged twice?** They're taken as written. If gas that's put back is listed above its recovery, it all counts as leakage, and the recovery then hides as much later. A column for the time of day would settle the order.
 
 ## Rules that must always hold
 1. Gas that I recover and put back into the same circuit never counts as leakage, and every other gram that I add does.
 2. A top-up that takes a circuit over its limit always leaves it with an open repair, and one that doesn't never opens one.
 3. A repair closes only after the work, a passed initial test and a passed follow-up test, in that order, with no failed test between them.
 4. Another refill never extends an open deadline.
-5. I'm never told that I may refill a circuit whose repair or replacement is overdue, or that's retired.
+5. I'm never told that I may refill a circuit whose repair's next step or replacement is overdue, or that's retired.
 6. A circuit that went over its limit stays on extra inspections until it's repaired, has had its quiet period, and passes an inspection.
 7. Once a circuit has to be replaced, nothing that's logged later moves that date.
 
