@@ -107,6 +107,19 @@ test "a late repair may be recharged for its follow-up test, until that's overdu
   expect circuit.standing(day(70)).ban is none
 }
 
+test "work and an initial test every ten days don't keep refills allowed" {
+  var circuit = after([(0, :added(1250))])
+  for number in 0..360 by 10 {
+    circuit.record(day(number), :repaired)
+    circuit.record(day(number), :tested(:initial, :passed))
+    circuit.record(day(number), :added(290))
+
+    // The deadline is day 30, so the first late test is on day 40, and the last date is day 50.
+    expect (circuit.standing(day(number)).ban is none) == (number <= 50)
+    expect (circuit.standing(day(number + 1)).ban is none) == (number < 50)
+  }
+}
+
 test "a banned refill still counts, and is reported without the gas that was put back" {
   standing = after([(0, :added(2000)), (40, :recovered(500)), (40, :added(300)), (41, :added(900))])
     .standing(day(41))

@@ -147,3 +147,63 @@ test "output that's lost exits with 3" with scenarios {
     expect process.wait_for_exit(1m) == 3
   })
 }
+
+// Runs the command on the example firm, with these rows below the log's header.
+fn run_on_rows(options: Str, rows: Str) -> CommandResult {
+  write_file("log", "date,circuit,event,grams\n{rows}\n")
+  run_command("firm log {options}")
+}
+
+// The repair's deadline is March 31, so the test on April 10 is the first that's late.
+const retested_rows = """
+  2026-03-01,roof-chiller,added,5000
+  2026-03-31,roof-chiller,repaired,
+  2026-03-31,roof-chiller,initial_passed,
+  2026-04-10,roof-chiller,repaired,
+  2026-04-10,roof-chiller,initial_passed,
+  2026-04-20,roof-chiller,repaired,
+  2026-04-20,roof-chiller,initial_passed,
+  2026-04-20,roof-chiller,added,1000
+  """
+
+test "a second late initial test doesn't put off the follow-up test" with scenarios {
+  with_tool(() => {
+    expect run_on_rows("--on 2026-04-21 --circuit roof-chiller", retested_rows).stdout == """
+      Standing on 2026-04-21
+
+      roof-chiller
+        Refill      refused: its repair is overdue
+        Leak rate   15.00% a year (6,000 g), limit 10.00%
+        Owed        follow-up test, OVERDUE, was due 2026-04-20 (opened 2026-03-01)
+        Inspection  due 2026-05-30
+        Schedule    extra, until a quiet period after the repair closes
+        Outlook     keep
+
+      """
+  })
+}
+
+test "tests after the last follow-up date allow no refill, but close the repair" with scenarios {
+  rows = """
+    {retested_rows}
+    2026-05-10,roof-chiller,repaired,
+    2026-05-10,roof-chiller,initial_passed,
+    2026-05-10,roof-chiller,added,3000
+    2026-05-12,roof-chiller,follow_up_passed,
+    """
+  with_tool(() => {
+    expect run_on_rows("--on 2026-05-12 --circuit roof-chiller", rows).stdout == """
+      Standing on 2026-05-12
+
+      roof-chiller
+        Refill      allowed
+        Leak rate   22.50% a year (9,000 g), 0.00% since repair, limit 10.00%
+        Owed        no repair or test
+        Inspection  due 2026-05-30
+        Schedule    extra, until an inspection passes on or after 2027-05-12
+        Outlook     keep
+        Lapse       2026-05-10: 3,000 g added although refills were refused (its repair is overdue)
+
+      """
+  })
+}
