@@ -11,8 +11,9 @@ import ./units { Grams, Percent }
 
 data Line { day: Int, event: Event }
 
-// The positions in the log at which a repair opened, went over the limit and closed.
-data Job { opened: Int, went_over: Int? = none, closed: Int? = none }
+// The positions in the log at which a repair opened, went over the limit, had an initial test pass
+// in turn, and closed.
+data Job { opened: Int, went_over: Int? = none, initials: List<Int> = [], closed: Int? = none }
 
 type Model {
   policy: Policy,
@@ -67,6 +68,14 @@ fn Model.unrepaired(self, today: Int) -> Int {
 
 fn Model.open_job(self) -> Job? { @jobs.first_where(job => job.closed is none) }
 
+fn Model.deadline(self, job: Job) -> Int { @log[job.opened].day + @policy.repair_days }
+
+// The first initial test after the deadline gives the repair its last follow-up date.
+fn Model.last_follow_up(self, job: Job) -> Int? {
+  late = try job.initials.first_where(at => @log[at].day > @deadline(job))
+  @log[late].day + @policy.follow_up_days
+}
+
 // What the open repair needs, or none if the log has its work and then both tests.
 fn Model.next_step(self, job: Job) -> Step? {
   lines = @log[job.opened..]
@@ -77,15 +86,14 @@ fn Model.next_step(self, job: Job) -> Step? {
   initial =
     since.find_where(line => line.event is :tested(:initial, :passed)) else return Step.initial_test
   if since[initial..].any(line => line.event is :tested(:follow_up, :passed)) { return none }
-  Step.follow_up_test(day(since[initial].day + @policy.follow_up_days))
+  Step.follow_up_test(day(@last_follow_up(job) else (since[initial].day + @policy.follow_up_days)))
 }
 
 fn Model.repair(self) -> Repair? {
   job = try @open_job()
-  opened = @log[job.opened].day
   Repair {
-    opened: day(opened),
-    deadline: day(opened + @policy.repair_days),
+    opened: day(@log[job.opened].day),
+    deadline: day(@deadline(job)),
     next: try @next_step(job),
   }
 }
@@ -160,6 +168,10 @@ fn Model.record(edit self, today: Int, event: Event) {
   if @open_job() is some(job) {
     last = @jobs.size - 1
     if is_over and job.went_over is none { @jobs[last].went_over = at }
+    if event is :tested(:initial, :passed) and owed is some(:initial_test) {
+      @jobs[last].initials.push(at)
+    }
+
     if @next_step(job) is none { @jobs[last].closed = at }
   }
 
@@ -225,6 +237,7 @@ type Action =
   | recover(Amount)
   | work
   | check(Test, Outcome)
+  | repair_and_test
   | repair_fully
 
 fn Model.events_of(self, action: Action) -> List<Event> {
@@ -234,6 +247,7 @@ fn Model.events_of(self, action: Action) -> List<Event> {
     :recover(amount) => [:recovered(@grams(amount))]
     :work => [:repaired]
     :check(kind, outcome) => [:tested(kind, outcome)]
+    :repair_and_test => [:repaired, :tested(:initial, :passed)]
     :repair_fully => [:repaired, :tested(:initial, :passed), :tested(:follow_up, :passed)]
   }
 }

@@ -1,7 +1,8 @@
 // Harms that must never happen, each tried through the library's public calls. Every function
 // returns whether the harm was avoided, and its claim says that it always is.
+import time
 import ./circuits { Circuit }
-import ./events { Test }
+import ./events { Event, Test }
 import ./policy { Policy }
 import ./units { Date, Grams }
 
@@ -30,6 +31,26 @@ pub fn refilling_lifts_no_ban(untouched: Circuit, grams: Grams, date: Date, late
   var refilled = copy untouched
   refilled.record(date, :added(grams))
   untouched.standing(later).ban is none or refilled.standing(later).ban is not none
+}
+
+// Once an initial test has passed after a repair's deadline, no series of entries gets a refill
+// allowed more than `follow_up_days` later, unless it closes the repair.
+pub fn late_repair_runs_out(start: Circuit, tested: Date, log: [(Date, Event)], today: Date) -> Bool
+    fails circuits.Problem {
+  claim if succeeds { result }
+
+  late = start.repair else return true
+  if late.next is not :initial_test or tested <= late.deadline { return true }
+
+  var circuit = copy start
+  circuit.record(tested, :tested(:initial, :passed))
+  for (date, event) in log {
+    circuit.record(date, event)
+    if circuit.repair is none { return true }
+  }
+
+  time.days_between(tested, today) <= start.policy.follow_up_days
+    or circuit.standing(today).ban is not none
 }
 
 // No technician sees a rate over the limit with no repair owed, or with normal inspections.
