@@ -28,7 +28,7 @@ Without options, it reports on every circuit as of today. It exits with 0 after 
 |-|-|
 | `leak_limit_percent` | A rate above this opens a repair, and starts extra inspections. |
 | `repair_days` | The work and its initial test are due this long after a repair opens. |
-| `follow_up_days` | The follow-up test is due this long after the initial test passes. |
+| `follow_up_days` | The follow-up test is due this long after the initial test passes. The first initial test after the repair's deadline sets the last such date. |
 | `inspection_days`, `extra_inspection_days` | The time between normal inspections, and between extra ones. |
 | `quiet_days` | Extra inspections end when one passes at least this long after the repair closed. |
 | `plan_after_leaks`, `replace_after_leaks`, `repeat_days` | After going over the limit so many times in `repeat_days`, a circuit should have its replacement planned, or has to be replaced. |
@@ -66,7 +66,8 @@ fn may_refill_after_service(policy: Policy, serviced: Date, today: Date) -> Bool
 - Gas that's recovered and put back is never leakage, and once it's back, no part of a standing shows that servicing. Every other gram that's added is leakage, for exactly 365 days, and the rate is that share of the capacity, rounded up to a hundredth of a percent.
 - A top-up opens a repair exactly when none is open and it takes the rate over the limit. Otherwise only work or a failed test or inspection opens one. A standing never shows the rate since repair over the limit with no repair open, or with normal inspections.
 - A repair closes only after the work, a passed initial test and a passed follow-up test, in that order. A failed test sends it back to the work.
-- A repair's deadline for the work and its initial test never moves. A refill moves no follow-up test's date either, and never lifts a refusal. More work and a new initial test do give the follow-up test a new date.
+- A repair's deadline for the work and its initial test never moves. A refill moves no follow-up test's date either, and never lifts a refusal.
+- Each initial test that counts gives the follow-up test `follow_up_days`, up to and including the first one after the deadline. That date then never moves, and once it has passed, no series of entries gets a refill allowed until the repair closes.
 - A refill is allowed exactly when the circuit isn't retired, and neither a repair's next step nor a replacement is overdue.
 - Extra inspections start exactly when a top-up takes the rate over the limit. They end only when one passes, a whole quiet period after the last repair closed. Each inspection sets the next by the policy's interval, and nothing else puts it off.
 - A replacement's deadline is set exactly when a top-up takes the yearly rate over `chronic_percent`, or makes `replace_after_leaks` leaks in `repeat_days`. It's `replacement_days` after that top-up, and never moves. Until then, a plan is advised exactly while there are at least `plan_after_leaks` leaks in the last `repeat_days`.

@@ -62,6 +62,12 @@ pub type Circuit {
   claim if @schedule.regime is not :normal {
     (@schedule.regime is :extra_during_repair) == (@repair is not none)
   }
+  claim if @repair is some(repair) and repair.last_follow_up is some(last) {
+    repair.deadline < @latest
+      and repair.deadline < last
+      and time.days_between(@latest, last) <= @policy.follow_up_days
+      and (repair.next is not :follow_up_test(_) or repair.due() == last)
+  }
   claim @gas.held <= @capacity
   claim @unrepaired_grams <= max_grams_in_year
   claim every day: Date {
@@ -172,6 +178,7 @@ pub fn Circuit.record(edit self, date: Date, event: Event) fails Problem {
   // The only way to close a repair is the work, then the initial test, then the follow-up test.
   // Only work, a failed test or a top-up opens one.
   spec before = (old @repair)?.next
+  spec last_follow_up = (old @repair)?.last_follow_up
 
   claim if succeeds {
     after = @repair?.next
@@ -180,11 +187,28 @@ pub fn Circuit.record(edit self, date: Date, event: Event) fails Problem {
       :tested(_, :failed) => after is some(:work)
       :tested(:initial, :passed) if before is some(:initial_test) => {
         after is some(:follow_up_test(due))
-          and time.days_between(date, due) == @policy.follow_up_days
+          and if last_follow_up is some(last) {
+            due == last
+          } else {
+            time.days_between(date, due) == @policy.follow_up_days
+          }
       }
       :tested(:follow_up, :passed) if before is some(:follow_up_test(_)) => after is none
       :added(_) => after == before or (before is none and after is some(:work))
       else => after == before
+    }
+  }
+
+  // The first initial test that counts after the deadline sets the last follow-up date, for good.
+  claim if succeeds and @repair is some(repair) {
+    is_late_test = event is :tested(:initial, :passed)
+      and before is some(:initial_test)
+      and date > repair.deadline
+    if is_late_test and last_follow_up is none {
+      repair.last_follow_up is some(last)
+        and time.days_between(date, last) == @policy.follow_up_days
+    } else {
+      repair.last_follow_up == last_follow_up
     }
   }
 
@@ -358,6 +382,8 @@ fn Circuit.record_work(edit self, date: Date) {
 }
 
 fn Circuit.record_test(edit self, date: Date, kind: Test, outcome: Outcome) {
+  proved require date == @latest
+
   repair = repairs.after_test(@repair, @policy, date, kind, outcome)
   if repair == @repair and outcome is :passed and kind is not :inspection {
     @findings.push(Finding { date, lapse: :test_out_of_turn(kind) })

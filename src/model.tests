@@ -95,6 +95,7 @@ fn Model.repair(self) -> Repair? {
     opened: day(@log[job.opened].day),
     deadline: day(@deadline(job)),
     next: try @next_step(job),
+    last_follow_up: @last_follow_up(job).map(last => day(last)),
   }
 }
 

@@ -11,7 +11,8 @@ pub data Policy {
   leak_limit_percent: Limit,
   // The work and its initial test are due this long after a repair opens.
   repair_days: Days,
-  // The follow-up test is due this long after the initial test passes.
+  // The follow-up test is due this long after the initial test passes. Only the first initial test
+  // after the repair's deadline gives this time, and later ones keep its date.
   follow_up_days: Days,
   // The time from one inspection to the next, normally and after a rate over the limit.
   inspection_days: Days,

@@ -9,7 +9,14 @@ import ./units { Date, days_after }
 // What an open repair needs next.
 pub type Step = work | initial_test | follow_up_test(due: time.Date)
 
-pub data Repair { opened: Date, deadline: time.Date, next: Step }
+pub data Repair {
+  opened: Date,
+  // The last day for the work and its initial test.
+  deadline: time.Date,
+  next: Step,
+  // The first initial test after the deadline sets this. No later one gives more time.
+  last_follow_up: time.Date? = none,
+}
 
 // The last day on which the next step is on time.
 pub fn Repair.due(self) -> time.Date {
@@ -52,11 +59,17 @@ internal fn after_test(
 
   repair = try open
   match (repair.next, kind) {
-    (:initial_test, :initial) => Repair {
-      ..repair,
-      next: :follow_up_test(days_after(today, policy.follow_up_days)),
-    }
+    (:initial_test, :initial) => after_initial_test(repair, policy, today)
     (:follow_up_test(_), :follow_up) => none
     else => repair
+  }
+}
+
+fn after_initial_test(repair: Repair, policy: Policy, today: Date) -> Repair {
+  due = repair.last_follow_up else days_after(today, policy.follow_up_days)
+  Repair {
+    ..repair,
+    next: :follow_up_test(due),
+    last_follow_up: if today > repair.deadline { due } else { none },
   }
 }

@@ -19,6 +19,20 @@ test "a repair closes after the work and both tests" {
   expect after_test(tested, firm, day(7), :follow_up, :passed) is none
 }
 
+test "the first initial test after the deadline sets the last follow-up date" {
+  on_time = after_test(needing(:initial_test), firm, day(30), :initial, :passed)
+  expect on_time?.due() == day(40) and on_time?.last_follow_up is none
+
+  late = after_test(after_work(on_time, firm, day(31)), firm, day(31), :initial, :passed)
+  expect late?.due() == day(41) and late?.last_follow_up == day(41)
+
+  today = day(each(35, 41, 42, 900))
+  failed = after_test(late, firm, today, each(Test.all), :failed)
+  later = after_test(after_work(failed, firm, today), firm, today, :initial, :passed)
+  expect later?.next is some(:follow_up_test(_)) and later?.due() == day(41)
+  expect after_test(later, firm, today, :follow_up, :passed) is none
+}
+
 test "a test that passes out of turn changes nothing" {
   (next, kind) = each(
     (Step.work, Test.initial),
