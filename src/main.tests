@@ -207,3 +207,102 @@ test "tests after the last follow-up date allow no refill, but close the repair"
       """
   })
 }
+
+test "old work doesn't answer a new leak" with scenarios {
+  rows = """
+    2026-03-01,roof-chiller,repaired,
+    2026-03-01,roof-chiller,initial_passed,
+    2026-11-02,roof-chiller,added,20000
+    2026-11-02,roof-chiller,follow_up_passed,
+    """
+  with_tool(() => {
+    expect run_on_rows("--on 2026-11-02 --circuit roof-chiller", rows).stdout == """
+      Standing on 2026-11-02
+
+      roof-chiller
+        Refill      refused: its repair is overdue
+        Leak rate   50.00% a year (20,000 g), limit 10.00%
+        Owed        repair and initial test, OVERDUE, was due 2026-03-11 (opened 2026-03-01)
+        Inspection  due 2027-01-31
+        Schedule    extra, until a quiet period after the repair closes
+        Outlook     keep
+        Lapse       2026-11-02: 20,000 g added although refills were refused (its repair is overdue)
+        Lapse       2026-11-02: follow-up test didn't count, as it wasn't the step owed
+
+      """
+  })
+}
+
+test "a top-up calls for new work only if it's both late and over the limit" with scenarios {
+  rows = """
+    2026-03-01,roof-chiller,repaired,
+    2026-03-01,roof-chiller,initial_passed,
+    2026-03-11,roof-chiller,added,5000
+    2026-03-01,server-room,repaired,
+    2026-03-01,server-room,initial_passed,
+    2026-03-12,server-room,added,1200
+    2026-03-01,cold-store,repaired,
+    2026-03-01,cold-store,initial_passed,
+    2026-03-12,cold-store,added,5001
+    """
+  with_tool(() => {
+    expect run_on_rows("--on 2026-03-12", rows).stdout == """
+      Standing on 2026-03-12
+
+      roof-chiller
+        Refill      refused: its repair is overdue
+        Leak rate   12.50% a year (5,000 g), limit 10.00%
+        Owed        follow-up test, OVERDUE, was due 2026-03-11 (opened 2026-03-01)
+        Inspection  due 2026-06-09
+        Schedule    extra, until a quiet period after the repair closes
+        Outlook     keep
+
+      server-room
+        Refill      refused: its repair is overdue
+        Leak rate   10.00% a year (1,200 g), limit 10.00%
+        Owed        follow-up test, OVERDUE, was due 2026-03-11 (opened 2026-03-01)
+        Inspection  due 2027-02-01
+        Schedule    normal
+        Outlook     keep
+        Lapse       2026-03-12: 1,200 g added although refills were refused (its repair is overdue)
+
+      cold-store
+        Refill      refused: its repair is overdue
+        Leak rate   20.01% a year (5,001 g), limit 20.00%
+        Owed        repair and initial test, OVERDUE, was due 2026-03-11 (opened 2026-03-01)
+        Inspection  due 2026-06-10
+        Schedule    extra, until a quiet period after the repair closes
+        Outlook     keep
+        Lapse       2026-03-12: 5,001 g added although refills were refused (its repair is overdue)
+
+      """
+  })
+}
+
+test "a missed follow-up date stays the deadline, so the next initial test is late" with scenarios {
+  rows = """
+    2026-03-01,roof-chiller,repaired,
+    2026-03-01,roof-chiller,initial_passed,
+    2026-03-15,roof-chiller,added,5000
+    2026-03-16,roof-chiller,repaired,
+    2026-03-16,roof-chiller,initial_passed,
+    2026-03-20,roof-chiller,follow_up_failed,
+    2026-03-24,roof-chiller,repaired,
+    2026-03-24,roof-chiller,initial_passed,
+    """
+  with_tool(() => {
+    expect run_on_rows("--on 2026-03-25 --circuit roof-chiller", rows).stdout == """
+      Standing on 2026-03-25
+
+      roof-chiller
+        Refill      allowed
+        Leak rate   12.50% a year (5,000 g), limit 10.00%
+        Owed        follow-up test, due 2026-03-26 (opened 2026-03-01)
+        Inspection  due 2026-06-13
+        Schedule    extra, until a quiet period after the repair closes
+        Outlook     keep
+        Lapse       2026-03-15: 5,000 g added although refills were refused (its repair is overdue)
+
+      """
+  })
+}
