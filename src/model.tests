@@ -1,5 +1,6 @@
 // Compares a Circuit with a slow model, which keeps the whole log and looks back through it for
 // each answer. The model calls nothing of the library's.
+import time
 import ./circuits { Ban, Circuit, Finding, Standing }
 import ./events { Event, Outcome, Test }
 import ./helpers { day, firm }
@@ -11,9 +12,16 @@ import ./units { Grams, Percent }
 
 data Line { day: Int, event: Event }
 
-// The positions in the log at which a repair opened, went over the limit, had an initial test pass
-// in turn, and closed.
-data Job { opened: Int, went_over: Int? = none, initials: List<Int> = [], closed: Int? = none }
+// The positions in the log at which things happened to one repair.
+data Job {
+  opened: Int,
+  went_over: Int? = none,
+  // The initial tests that passed in turn.
+  initials: List<Int> = [],
+  // The top-ups that called for new work, each with the follow-up date that had been missed.
+  sent_back: List<(Int, time.Date)> = [],
+  closed: Int? = none,
+}
 
 type Model {
   policy: Policy,
@@ -68,11 +76,18 @@ fn Model.unrepaired(self, today: Int) -> Int {
 
 fn Model.open_job(self) -> Job? { @jobs.first_where(job => job.closed is none) }
 
-fn Model.deadline(self, job: Job) -> Int { @log[job.opened].day + @policy.repair_days }
+fn Model.deadline(self, job: Job) -> time.Date {
+  var earliest: time.Date = day(@log[job.opened].day + @policy.repair_days)
+  for (_, missed) in job.sent_back {
+    if missed < earliest { earliest = missed }
+  }
+
+  earliest
+}
 
 // The first initial test after the deadline gives the repair its last follow-up date.
 fn Model.last_follow_up(self, job: Job) -> Int? {
-  late = try job.initials.first_where(at => @log[at].day > @deadline(job))
+  late = try job.initials.first_where(at => day(@log[at].day) > @deadline(job))
   @log[late].day + @policy.follow_up_days
 }
 
@@ -82,6 +97,7 @@ fn Model.next_step(self, job: Job) -> Step? {
   work = lines.find_last_where(line => line.event is :repaired) else return Step.work
   since = lines[work..]
   if since.any(line => line.event is :tested(_, :failed)) { return Step.work }
+  if job.sent_back.any(((at, _)) => at > job.opened + work) { return Step.work }
 
   initial =
     since.find_where(line => line.event is :tested(:initial, :passed)) else return Step.initial_test
@@ -93,7 +109,7 @@ fn Model.repair(self) -> Repair? {
   job = try @open_job()
   Repair {
     opened: day(@log[job.opened].day),
-    deadline: day(@deadline(job)),
+    deadline: @deadline(job),
     next: try @next_step(job),
     last_follow_up: @last_follow_up(job).map(last => day(last)),
   }
@@ -171,6 +187,11 @@ fn Model.record(edit self, today: Int, event: Event) {
     if is_over and job.went_over is none { @jobs[last].went_over = at }
     if event is :tested(:initial, :passed) and owed is some(:initial_test) {
       @jobs[last].initials.push(at)
+    }
+
+    if is_over and owed is some(:follow_up_test(missed)) {
+      is_old = job.initials.all(initial => today - @log[initial].day > @policy.follow_up_days)
+      if is_old { @jobs[last].sent_back.push((at, missed)) }
     }
 
     if @next_step(job) is none { @jobs[last].closed = at }

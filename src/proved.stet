@@ -33,6 +33,46 @@ pub fn refilling_lifts_no_ban(untouched: Circuit, grams: Grams, date: Date, late
   untouched.standing(later).ban is none or refilled.standing(later).ban is not none
 }
 
+// Nor does a top-up put off the step that's owed, or either of a repair's final dates.
+pub fn refilling_extends_no_repair(untouched: Circuit, grams: Grams, date: Date) -> Bool
+    fails circuits.Problem {
+  claim if succeeds { result }
+
+  before = untouched.repair else return true
+  var refilled = copy untouched
+  refilled.record(date, :added(grams))
+  refilled.repair is some(after)
+    and after.due() <= before.due()
+    and after.deadline <= before.deadline
+    and after.last_follow_up == before.last_follow_up
+}
+
+// In a circuit's whole life, no repair closes if a refill left the circuit over its limit more than
+// `follow_up_days` after the latest initial test.
+pub fn old_work_closes_nothing(policy: Policy, capacity: Grams, since: Date, log: [(Date, Event)])
+    -> Bool fails circuits.Problem {
+  claim if succeeds { result }
+
+  var circuit = Circuit(policy, capacity, since), latest_test = since, has_new_leak = false
+  for (date, event) in log {
+    before = circuit.standing(date)
+    circuit.record(date, event)
+    after = circuit.standing(date)
+    if has_new_leak and before.repair is not none and after.repair is none { return false }
+
+    if event is :tested(:initial, :passed) {
+      latest_test = date
+      has_new_leak = false
+    } else if after.leaked_in_year > before.leaked_in_year
+        and after.unrepaired_rate > after.limit
+        and time.days_between(latest_test, date) > policy.follow_up_days {
+      has_new_leak = true
+    }
+  }
+
+  true
+}
+
 // Once an initial test has passed after a repair's deadline, no series of entries gets a refill
 // allowed more than `follow_up_days` later, unless it closes the repair.
 pub fn late_repair_runs_out(start: Circuit, tested: Date, log: [(Date, Event)], today: Date) -> Bool
