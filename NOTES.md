@@ -9,18 +9,18 @@ SPEC.md is a short brief, so these were decided without the owner.
 4. **Which are "both required tests"?** An initial test after the work, and then a follow-up test. They may be on one day.
 5. **What makes a repeat leaker?** Going over its limit again and again, or losing a large share of its capacity in a year. The firm sets the numbers. None of them is built in.
 6. **Can more be recovered than a circuit's capacity?** No, and that rejects the whole firm's log, since it's taken for a slip of the pen. But a true log can do it: add 500 g too much, take it out again, and later recover the full charge. The alternative is to accept it, and list it as a lapse on that circuit alone.
-8. **Does a high top-up after the initial test call for new work?** No, however much later it comes, since it may be the recharge after the repair. So work and an initial test in March, a top-up of 50% in January and then a passed follow-up test close the repair. The alternative is to ask for new work after any such top-up but the first, or once the follow-up test is overdue.
 9. **What if one day's entries are out of order, or one is logged twice?** They're taken as written. If gas that's put back is listed above its recovery, it all counts as leakage, and the recovery then hides as much later. A column for the time of day would settle the order.
 
 ## Rules that must always hold
 1. Gas that I recover and put back into the same circuit never counts as leakage, and every other gram that I add does.
 2. A top-up that takes a circuit over its limit always leaves it with an open repair, and one that doesn't never opens one.
 3. A repair closes only after the work, a passed initial test and a passed follow-up test, in that order, with no failed test between them.
-4. Another refill never extends an open deadline.
+4. No refill extends a deadline or lifts a refusal.
 5. I'm never told that I may refill a circuit whose repair's next step or replacement is overdue, or that's retired.
 6. A circuit that went over its limit stays on extra inspections until it's repaired, has had its quiet period, and passes an inspection.
 7. Once a circuit has to be replaced, nothing that's logged later moves that date.
 8. Once a repair's last follow-up date has passed, I'm never told that I may refill until the repair closes.
+9. A follow-up test never closes a repair whose latest initial test came more than `follow_up_days` before a refill that left the circuit over its limit.
 
 ## Other rules
 - A deadline's own day is on time, and a rate that equals a limit isn't over it.
@@ -29,6 +29,7 @@ SPEC.md is a short brief, so these were decided without the owner.
 - However many refills are made under one repair, they count as one leak toward replacement.
 - More work after an initial test needs a new initial test. Passing it again without new work doesn't move the follow-up test's date.
 - An initial test that passes in turn, up to the repair's deadline, gives the follow-up test `follow_up_days`. So does the first one after the deadline, and that date is the repair's last. Later initial tests still count as the step owed, but the follow-up test keeps that last date, even if it has passed.
+- A repair that's waiting for its follow-up test goes back to the work when a top-up has some leakage, leaves the rate since repair over the limit, and comes more than `follow_up_days` after the latest initial test that counted. It's still the same repair. If the follow-up date that was missed is earlier than its deadline, that's its deadline from then on. Any other top-up leaves the step as it is.
 - Late tests still close a repair. A late initial test allows refills again until the follow-up test is overdue.
 - Up to the repair's deadline, new work or a failed test lifts the refusal for an overdue follow-up test.
 - A verification test that passes out of turn, and a refill that should have been refused, are listed as lapses for good. The refill still counts as leakage.

@@ -66,7 +66,8 @@ fn may_refill_after_service(policy: Policy, serviced: Date, today: Date) -> Bool
 - Gas that's recovered and put back is never leakage, and once it's back, no part of a standing shows that servicing. Every other gram that's added is leakage, for exactly 365 days, and the rate is that share of the capacity, rounded up to a hundredth of a percent.
 - A top-up opens a repair exactly when none is open and it takes the rate over the limit. Otherwise only work or a failed test or inspection opens one. A standing never shows the rate since repair over the limit with no repair open, or with normal inspections.
 - A repair closes only after the work, a passed initial test and a passed follow-up test, in that order. A failed test sends it back to the work.
-- A repair's deadline for the work and its initial test never moves. A refill moves no follow-up test's date either, and never lifts a refusal.
+- A top-up sends a repair back to the work exactly when it has some leakage, leaves the rate over the limit, and comes more than `follow_up_days` after the initial test whose follow-up is owed. So in no log does work that old close the repair.
+- A repair's deadline for the work and its initial test moves only then, and only to a missed follow-up date that's earlier. A refill puts off none of a repair's dates, and never lifts a refusal.
 - Each initial test that counts gives the follow-up test `follow_up_days`, up to and including the first one after the deadline. That date then never moves, and once it has passed, no series of entries gets a refill allowed until the repair closes.
 - A refill is allowed exactly when the circuit isn't retired, and neither a repair's next step nor a replacement is overdue.
 - Extra inspections start exactly when a top-up takes the rate over the limit. They end only when one passes, a whole quiet period after the last repair closed. Each inspection sets the next by the policy's interval, and nothing else puts it off.

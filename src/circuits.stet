@@ -66,7 +66,7 @@ pub type Circuit {
     repair.deadline < @latest
       and repair.deadline < last
       and time.days_between(@latest, last) <= @policy.follow_up_days
-      and (repair.next is not :follow_up_test(_) or repair.due() == last)
+      and (repair.next is not :follow_up_test(_, _) or repair.due() == last)
   }
   claim @gas.held <= @capacity
   claim @unrepaired_grams <= max_grams_in_year
@@ -164,16 +164,28 @@ pub fn Circuit.record(edit self, date: Date, event: Event) fails Problem {
     (@repair is not none) == (leaked > 0 and @leaks_over_limit(date))
   }
 
-  // A new repair has the firm's deadline, and keeps it. Gas changes nothing about an open one.
+  // A new repair has the firm's deadline.
   claim if old @repair is none and @repair is some(repair) {
     repair.opened == date and time.days_between(date, repair.deadline) == @policy.repair_days
   }
 
-  claim if old @repair is some(open) and @repair is some(repair) {
-    repair.opened == open.opened and repair.deadline == open.deadline
+  // A top-up over the limit, too long after the initial test, sends an open repair back to the
+  // work, by the earlier of its two dates. Nothing else moves its deadline, and other gas changes
+  // nothing.
+  claim if succeeds and old @repair is some(open) and @repair is some(repair) {
+    if leaked > 0
+        and @leaks_over_limit(date)
+        and open.next is :follow_up_test(missed, tested)
+        and time.days_between(tested, date) > @policy.follow_up_days {
+      repair.opened == open.opened
+        and repair.next is :work
+        and repair.deadline == if missed < open.deadline { missed } else { open.deadline }
+    } else if event is :added(_) | :recovered(_) {
+      repair == open
+    } else {
+      repair.opened == open.opened and repair.deadline == open.deadline
+    }
   }
-
-  claim if old @repair is not none and event is :added(_) | :recovered(_) { @repair == old @repair }
 
   // The only way to close a repair is the work, then the initial test, then the follow-up test.
   // Only work, a failed test or a top-up opens one.
@@ -186,15 +198,16 @@ pub fn Circuit.record(edit self, date: Date, event: Event) fails Problem {
       :repaired => after is some(:initial_test)
       :tested(_, :failed) => after is some(:work)
       :tested(:initial, :passed) if before is some(:initial_test) => {
-        after is some(:follow_up_test(due))
+        after is some(:follow_up_test(due, tested))
+          and tested == date
           and if last_follow_up is some(last) {
             due == last
           } else {
             time.days_between(date, due) == @policy.follow_up_days
           }
       }
-      :tested(:follow_up, :passed) if before is some(:follow_up_test(_)) => after is none
-      :added(_) => after == before or (before is none and after is some(:work))
+      :tested(:follow_up, :passed) if before is some(:follow_up_test(_, _)) => after is none
+      :added(_) => after == before or after is some(:work)
       else => after == before
     }
   }
@@ -311,7 +324,7 @@ spec fn Circuit.lapse_in(self, date: Date, event: Event) -> Lapse? {
   match event {
     :added(grams) if grams > @gas.held => :banned_refill(grams - @gas.held, try @refusal(date))
     :tested(:initial, :passed) if owed is not some(:initial_test) => :test_out_of_turn(:initial)
-    :tested(:follow_up, :passed) if owed is not some(:follow_up_test(_)) =>
+    :tested(:follow_up, :passed) if owed is not some(:follow_up_test(_, _)) =>
       :test_out_of_turn(:follow_up)
     else => none
   }
@@ -413,7 +426,7 @@ fn Circuit.ban(self, today: Date) -> Ban? {
 }
 
 spec fn is_overdue(repair: Repair, today: Date) -> Bool {
-  if repair.next is :follow_up_test(due) { today > due } else { today > repair.deadline }
+  if repair.next is :follow_up_test(due, _) { today > due } else { today > repair.deadline }
 }
 
 // Returns the standing on `today`, which can't be before the latest entry.

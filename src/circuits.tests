@@ -120,6 +120,33 @@ test "work and an initial test every ten days don't keep refills allowed" {
   }
 }
 
+test "gas that's put back calls for no new work, and a gram more does, under the same leak" {
+  var circuit = after([
+    (0, :added(2000)),
+    (1, :repaired),
+    (1, :tested(:initial, :passed)),
+    (20, :recovered(500)),
+    (20, :added(500)),
+  ])
+  expect circuit.repair?.next == :follow_up_test(day(11), day(1))
+
+  // This one is out of turn, so it doesn't make the work any newer.
+  circuit.record(day(20), :tested(:initial, :passed))
+  circuit.record(day(20), :added(1))
+  expect circuit.repair == Repair { opened: day(0), deadline: day(11), next: :work }
+  expect circuit.standing(day(20)).outlook == :keep
+}
+
+test "new work or a failed test lifts the refusal for a follow-up test, up to the deadline" {
+  circuit = after([
+    (0, :repaired),
+    (0, :tested(:initial, :passed)),
+    (20, each(Event.repaired, Event.tested(:follow_up, :failed))),
+  ])
+  expect circuit.standing(day(30)).ban is none
+  expect circuit.standing(day(31)).ban == :repair_overdue
+}
+
 test "a banned refill still counts, and is reported without the gas that was put back" {
   standing = after([(0, :added(2000)), (40, :recovered(500)), (40, :added(300)), (41, :added(900))])
     .standing(day(41))
@@ -135,7 +162,7 @@ test "tests in the wrong order don't close a repair, and the early one is report
     (1, :tested(:follow_up, :passed)),
     (1, :tested(:initial, :passed)),
   ]).standing(day(1))
-  expect standing.repair?.next == :follow_up_test(day(11))
+  expect standing.repair?.next == :follow_up_test(day(11), day(1))
   expect standing.findings == [Finding { date: day(1), lapse: :test_out_of_turn(:follow_up) }]
 }
 

@@ -102,7 +102,9 @@ fn Model.next_step(self, job: Job) -> Step? {
   initial =
     since.find_where(line => line.event is :tested(:initial, :passed)) else return Step.initial_test
   if since[initial..].any(line => line.event is :tested(:follow_up, :passed)) { return none }
-  Step.follow_up_test(day(@last_follow_up(job) else (since[initial].day + @policy.follow_up_days)))
+
+  tested = since[initial].day
+  Step.follow_up_test(day(@last_follow_up(job) else (tested + @policy.follow_up_days)), day(tested))
 }
 
 fn Model.repair(self) -> Repair? {
@@ -123,7 +125,7 @@ fn Model.ban(self, today: Int) -> Ban? {
   if @is_retired() { return :retired }
   if @replace_by is some(deadline) and deadline < today { return :replacement_overdue }
   repair = try @repair()
-  due = if repair.next is :follow_up_test(date) { date } else { repair.deadline }
+  due = if repair.next is :follow_up_test(date, _) { date } else { repair.deadline }
   if due < day(today) { :repair_overdue } else { none }
 }
 
@@ -171,7 +173,7 @@ fn Model.record(edit self, today: Int, event: Event) {
   }
 
   if (event is :tested(:initial, :passed) and owed is not some(:initial_test))
-      or (event is :tested(:follow_up, :passed) and owed is not some(:follow_up_test(_))) {
+      or (event is :tested(:follow_up, :passed) and owed is not some(:follow_up_test(_, _))) {
     if event is :tested(kind, _) {
       @findings.push(Finding { date: day(today), lapse: :test_out_of_turn(kind) })
     }
@@ -189,7 +191,7 @@ fn Model.record(edit self, today: Int, event: Event) {
       @jobs[last].initials.push(at)
     }
 
-    if is_over and owed is some(:follow_up_test(missed)) {
+    if is_over and owed is some(:follow_up_test(missed, _)) {
       is_old = job.initials.all(initial => today - @log[initial].day > @policy.follow_up_days)
       if is_old { @jobs[last].sent_back.push((at, missed)) }
     }

@@ -49,12 +49,21 @@ pub fn refilling_extends_no_repair(untouched: Circuit, grams: Grams, date: Date)
 
 // In a circuit's whole life, no repair closes if a refill left the circuit over its limit more than
 // `follow_up_days` after the latest initial test.
-pub fn old_work_closes_nothing(policy: Policy, capacity: Grams, since: Date, log: [(Date, Event)])
-    -> Bool fails circuits.Problem {
+pub fn old_work_closes_nothing(
+  policy: Policy,
+  capacity: Grams,
+  since: Date,
+  log: [(Date, Event)],
+) -> Bool fails circuits.Problem {
   claim if succeeds { result }
 
   var circuit = Circuit(policy, capacity, since), latest_test = since, has_new_leak = false
   for (date, event) in log {
+    invariant circuit.policy == policy and latest_test <= circuit.latest
+    invariant if circuit.repair?.next is some(:follow_up_test(_, tested)) {
+      tested <= latest_test and not has_new_leak
+    }
+
     before = circuit.standing(date)
     circuit.record(date, event)
     after = circuit.standing(date)

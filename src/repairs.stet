@@ -6,12 +6,12 @@ import ./events { Outcome, Test }
 import ./policy { Policy }
 import ./units { Date, days_after }
 
-// What an open repair needs next.
-pub type Step = work | initial_test | follow_up_test(due: time.Date)
+// What an open repair needs next. `tested` is the day of the latest initial test that counted.
+pub type Step = work | initial_test | follow_up_test(due: time.Date, tested: Date)
 
 pub data Repair {
   opened: Date,
-  // The last day for the work and its initial test.
+  // The last day for the work and its initial test. It can come forward, but is never put off.
   deadline: time.Date,
   next: Step,
   // The first initial test after the deadline sets this. No later one gives more time.
@@ -22,7 +22,7 @@ pub data Repair {
 pub fn Repair.due(self) -> time.Date {
   match @next {
     :work | :initial_test => @deadline
-    :follow_up_test(due) => due
+    :follow_up_test(due, _) => due
   }
 }
 
@@ -33,10 +33,20 @@ fn open_or_new(open: Repair?, policy: Policy, today: Date) -> Repair {
 
 // Each of the functions below takes the open repair, if there is one, and returns what it becomes.
 
+// Soon after the initial test, a top-up may be the recharge that the follow-up test needs. Any
+// later, it shows a leak that the work didn't mend. This counts from the test, since a last
+// follow-up date may have passed before the test was even done.
 internal fn after_high_rate(open: Repair?, policy: Policy, today: Date) -> Repair {
-  claim if open is some(repair) { result == repair }
+  repair = open_or_new(open, policy, today)
+  :follow_up_test(due, tested) = repair.next else return repair
+  if time.days_between(tested, today) <= policy.follow_up_days { return repair }
 
-  open_or_new(open, policy, today)
+  // If the repair went back to a later deadline, the top-up would lift its own refusal.
+  Repair {
+    ..repair,
+    next: :work,
+    deadline: if due < repair.deadline { due } else { repair.deadline },
+  }
 }
 
 // Work opens a repair too. A technician usually mends a leak before recharging the circuit, so the
@@ -60,7 +70,7 @@ internal fn after_test(
   repair = try open
   match (repair.next, kind) {
     (:initial_test, :initial) => after_initial_test(repair, policy, today)
-    (:follow_up_test(_), :follow_up) => none
+    (:follow_up_test(_, _), :follow_up) => none
     else => repair
   }
 }
@@ -69,7 +79,7 @@ fn after_initial_test(repair: Repair, policy: Policy, today: Date) -> Repair {
   due = repair.last_follow_up else days_after(today, policy.follow_up_days)
   Repair {
     ..repair,
-    next: :follow_up_test(due),
+    next: :follow_up_test(due, today),
     last_follow_up: if today > repair.deadline { due } else { none },
   }
 }
