@@ -306,3 +306,61 @@ test "a missed follow-up date stays the deadline, so the next initial test is la
       """
   })
 }
+
+test "an overcharge that's written off hides no leakage, and takes no room" with scenarios {
+  rows = """
+    2026-03-01,server-room,recovered,3000
+    2026-03-02,server-room,written_off,3000
+    2026-09-01,server-room,recovered,12000
+    2026-09-02,server-room,added,12000
+    2030-03-01,server-room,added,3000
+    """
+  with_tool(() => {
+    expect run_on_rows("--on 2030-03-01 --circuit server-room", rows).stdout == """
+      Standing on 2030-03-01
+
+      server-room
+        Refill      allowed
+        Leak rate   25.00% a year (3,000 g), limit 10.00%
+        Owed        repair and initial test, due 2030-03-31 (opened 2030-03-01)
+        Inspection  OVERDUE, was due 2027-02-01
+        Schedule    extra, until a quiet period after the repair closes
+        Outlook     keep
+
+      """
+  })
+}
+
+test "a retired circuit's gas can be written off, and its leakage stays" with scenarios {
+  rows = """
+    2026-03-01,server-room,added,500
+    2026-06-01,server-room,recovered,12000
+    2026-06-01,server-room,retired,
+    2026-06-20,server-room,written_off,11000
+    """
+  with_tool(() => {
+    expect run_on_rows("--on 2026-07-01 --circuit server-room", rows).stdout == """
+      Standing on 2026-07-01
+
+      server-room
+        Refill      refused: the circuit is retired
+        Leak rate   4.17% a year (500 g), limit 10.00%
+        Recovered   1,000 g hasn't been put back
+
+      """
+  })
+}
+
+test "writing off more than is waiting rejects the log, whatever day is asked for" with scenarios {
+  rows = """
+    2026-03-01,server-room,recovered,3000
+    2026-03-01,server-room,added,1000
+    2026-03-02,server-room,written_off,2001
+    """
+  with_tool(() => {
+    expect run_on_rows("--on 2026-03-01", rows) == failure(
+      1,
+      "log: line 4: server-room: more gas was written off than the 2000 g that was waiting to go back",
+    )
+  })
+}
