@@ -1,6 +1,7 @@
 import random
 import ./events { Outcome, Test }
 import ./helpers { day }
+import ./logbook
 
 fn two_chillers() -> Firm {
   Firm {
@@ -185,4 +186,43 @@ test "it agrees on which entry is the first that's impossible" (visits: List<Vis
     ),
   )
   compare_on_each_day(log)
+}
+
+// What really happens to a circuit's gas. Nobody sees it escape, so that's never logged. An
+// overcharge has been there from the start, on top of the 10,000 g that belong inside.
+type Amount = Int where 1 <= it <= 10_000
+type Chore = escape(Amount) | take_out(Amount) | remove_overcharge(Amount) | drain | fill
+type YearOfChores = List<Chore> where it.size < 365
+
+test "a true log is accepted, and its leakage is the gas that really escaped" (
+  chores: YearOfChores,
+) {
+  var text = "date,circuit,event,grams\n", inside = 10_000, escaped = 0
+  for number, chore in chores + [:fill] {
+    start = "{day(number)},north"
+    match chore {
+      :escape(grams) => if grams <= inside {
+        inside -= grams
+        escaped += grams
+      }
+      :take_out(grams) => if grams <= inside {
+        text += "{start},recovered,{grams}\n"
+        inside -= grams
+      }
+      :remove_overcharge(grams) => if grams <= inside {
+        text += "{start},recovered,{grams}\n{start},written_off,{grams}\n"
+      }
+      :drain => if inside > 0 {
+        text += "{start},recovered,{inside}\n"
+        inside = 0
+      }
+      :fill => if inside < 10_000 {
+        text += "{start},added,{10_000 - inside}\n"
+        inside = 10_000
+      }
+    }
+  }
+
+  standing = survey(two_chillers(), logbook.parse(text).entries, day(364)).of("north")
+  expect standing.leaked_in_year == escaped and standing.held == 0
 }
