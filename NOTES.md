@@ -4,15 +4,13 @@
 SPEC.md is a short brief, so these were decided without the owner.
 
 1. **How is a yearly rate worked out?** As the leakage of the last 365 days over the circuit's capacity. Some regulators instead scale the latest top-up to a year, which flags a fast leak sooner, but has no answer for a first top-up or for two on one day.
-2. **Does recovered gas ever stop counting as put back?** No. Whatever is added first replaces what was recovered from that circuit, however long ago and from whichever cylinder. So gas that's taken out for good, as after an overcharge, hides that much later leakage: 3 kg recovered from a 12 kg circuit, and 3 kg added four years on, is a rate of 0%. An event for gas that's disposed of would end that.
 3. **Is a refill allowed while a repair is open?** Yes, until the step that's owed is overdue, since the follow-up test needs a charged circuit. A firm that bans every refill before the repair needs a stricter rule.
 4. **Which are "both required tests"?** An initial test after the work, and then a follow-up test. They may be on one day.
 5. **What makes a repeat leaker?** Going over its limit again and again, or losing a large share of its capacity in a year. The firm sets the numbers. None of them is built in.
-6. **Can more be recovered than a circuit's capacity?** No, and that rejects the whole firm's log, since it's taken for a slip of the pen. But a true log can do it: add 500 g too much, take it out again, and later recover the full charge. The alternative is to accept it, and list it as a lapse on that circuit alone.
 9. **What if one day's entries are out of order, or one is logged twice?** They're taken as written. If gas that's put back is listed above its recovery, it all counts as leakage, and the recovery then hides as much later. A column for the time of day would settle the order.
 
 ## Rules that must always hold
-1. Gas that I recover and put back into the same circuit never counts as leakage, and every other gram that I add does.
+1. Gas that I recover and put back into the same circuit never counts as leakage, and every other gram that I add does, including any in place of gas that I wrote off.
 2. A top-up that takes a circuit over its limit always leaves it with an open repair, and one that doesn't never opens one.
 3. A repair closes only after the work, a passed initial test and a passed follow-up test, in that order, with no failed test between them.
 4. No refill extends a deadline or lifts a refusal.
@@ -34,12 +32,14 @@ SPEC.md is a short brief, so these were decided without the owner.
 - Up to the repair's deadline, new work or a failed test lifts the refusal for an overdue follow-up test.
 - A verification test that passes out of turn, and a refill that should have been refused, are listed as lapses for good. The refill still counts as leakage.
 - If a refill is refused for several reasons, the one given is retirement, or else an overdue replacement.
+- Whatever is added first replaces what was recovered from that circuit, however long ago and from whichever cylinder. Recovered gas waits until it's put back or written off.
+- Writing gas off lowers the gas that hasn't been put back, and nothing else. It's never a lapse.
 - Putting back a circuit's own recovered gas isn't a refill, so it's no lapse while refills are refused.
 - The first extra inspection is counted from the day that the rate went over the limit, unless one was due sooner. A verification test isn't an inspection.
 - Any new repair starts the quiet period again. A missed inspection shows as overdue, but doesn't refuse refills or lengthen the quiet period.
 - Advice to plan a replacement lapses as the leaks get older than `repeat_days`.
-- Retiring a circuit closes no repair, but nothing more is owed on it, and only recovery can be logged. Its replacement is a new circuit, with a new name.
-- One impossible entry rejects the whole log, whatever day is asked for, since a standing without it could be wrong. That's an entry for an unknown circuit, one before its `since` or after its retirement, or more gas recovered and not put back than its capacity. The earliest by date is the one that's named.
+- Retiring a circuit closes no repair, but nothing more is owed on it, and only gas that's recovered or written off can be logged. Its replacement is a new circuit, with a new name.
+- One impossible entry rejects the whole log, whatever day is asked for, since a standing without it could be wrong. That's an entry for an unknown circuit, one before its `since` or after its retirement, more recovered gas waiting to go back than its capacity, or more written off than is waiting. The earliest by date is the one that's named.
 - Entries after the day that's asked for don't count, and the report says how many there are in the whole log. A circuit whose `since` is after that day is left out.
 - Circuits' names have to match exactly, apart from spaces around a cell of the log. So a name in the firm's file can't begin or end with a space.
 - A quoted cell of the log may have several lines. If it also has a date and an event, each set off by commas or line breaks, it's taken for an entry that stray quotes have hidden, and the log is rejected.

@@ -37,15 +37,26 @@ Without options, it reports on every circuit as of today. It exits with 0 after 
 
 **The log** is CSV, like [example/log.csv](example/log.csv), with the columns `date`, `circuit`, `event` and `grams`. Other columns are skipped. Dates may come in any order, but a circuit's entries for one day have to be in the order that they happened. The events are:
 - `added` and `recovered`, with whole grams. Don't log a new circuit's first charge, which would count as leakage.
+- `written_off`, with whole grams, for recovered gas that the circuit doesn't need back
 - `repaired`, `initial_passed`, `initial_failed`, `follow_up_passed` and `follow_up_failed`
 - `inspection_passed`, `inspection_failed` and `retired`
 
-**The yearly rate** is the leakage of the last 365 days over the capacity. Leakage is the gas that's added beyond what was recovered from that circuit. Once the repair for a high rate closes, only later leakage is held against the limit. A refill is refused while a repair's next step or a replacement is overdue, and after retirement. [NOTES.md](NOTES.md) has the finer rules.
+**To log an overcharge** that you take out, recover it and then write it off. Otherwise it waits to be put back, and hides that much later leakage.
+
+```text
+date,circuit,event,grams
+2026-03-01,server-room,recovered,500
+2026-03-01,server-room,written_off,500
+```
+
+**Gas that's added in place of written-off gas counts as leakage.** So don't write off gas that the circuit needs back, even if you discard it and recharge from another cylinder. Leakage that's already counted stays, including an overcharge that was logged as `added`.
+
+**The yearly rate** is the leakage of the last 365 days over the capacity. Leakage is the gas that's added beyond what was recovered from that circuit and not written off. Once the repair for a high rate closes, only later leakage is held against the limit. A refill is refused while a repair's next step or a replacement is overdue, and after retirement. [NOTES.md](NOTES.md) has the finer rules.
 
 ## Use the library
 The library reads no files and no clock. `fleet.survey(firm, entries, today)` gives every circuit's standing, and `logbook.parse` reads the entries from CSV. Another Stet project adds it with `stet add THIS-FOLDER/src firm/fleet`, and then writes `import firm/fleet` or `import firm/fleet/logbook`.
 
-To follow one circuit, from a module in src/:
+To follow one circuit, record the events of src/events.stet, such as `:added(500)` or `:written_off(500)`. This is from a module in src/:
 
 ```stet
 import ./circuits { Circuit }
@@ -64,6 +75,7 @@ fn may_refill_after_service(policy: Policy, serviced: Date, today: Date) -> Bool
 **One circuit.** These hold for every policy and every series of entries that a `Circuit` accepts. The claims are in src/circuits.stet and src/proved.stet.
 - A new circuit is in service and on normal inspections, with no leakage, repair, lapse or replacement deadline.
 - Gas that's recovered and put back is never leakage, and once it's back, no part of a standing shows that servicing. Every other gram that's added is leakage, for exactly 365 days, and the rate is that share of the capacity, rounded up to a hundredth of a percent.
+- Writing gas off lowers the gas that's waiting to go back by that much, and changes no other part of a standing. More than is waiting is rejected.
 - A top-up opens a repair exactly when none is open and it takes the rate over the limit. Otherwise only work or a failed test or inspection opens one. A standing never shows the rate since repair over the limit with no repair open, or with normal inspections.
 - A repair closes only after the work, a passed initial test and a passed follow-up test, in that order. A failed test sends it back to the work.
 - A top-up sends a repair back to the work exactly when it has some leakage, leaves the rate over the limit, and comes more than `follow_up_days` after the initial test whose follow-up is owed. So in no log does work that old close the repair.

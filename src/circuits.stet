@@ -18,6 +18,7 @@ const max_grams_in_year = 100_000_000_000_000
 pub type Problem =
   | too_early(earliest: Date)
   | more_than_it_holds(room: Int)
+  | more_than_is_waiting(held: Size)
   | too_much_gas
   | already_retired
 
@@ -27,8 +28,11 @@ Problem is Shown {
       :too_early(earliest) => "the circuit's record takes no date before {earliest}"
       :more_than_it_holds(room) =>
         "more gas was recovered than the {room} g that the circuit could hold"
+      :more_than_is_waiting(held) =>
+        "more gas was written off than the {held} g that was waiting to go back"
       :too_much_gas => "more than {max_grams_in_year.with_commas()} g was added in a year"
-      :already_retired => "the circuit is retired, so gas can only be recovered from it"
+      :already_retired =>
+        "the circuit is retired, so gas can only be recovered from it or written off"
     }
   }
 }
@@ -130,6 +134,7 @@ pub fn Circuit.record(edit self, date: Date, event: Event) fails Problem {
     @gas.held == match event {
       :added(grams) => max(old @gas.held - grams, 0)
       :recovered(grams) => old @gas.held + grams
+      :written_off(grams) => old @gas.held - grams
       else => old @gas.held
     }
   }
@@ -160,7 +165,9 @@ pub fn Circuit.record(edit self, date: Date, event: Event) fails Problem {
       == ((leaked > 0 and @leaks_over_limit(date)) or (old @is_over_limit and @repair is not none))
   }
 
-  claim if succeeds and old @repair is none and event is :added(_) | :recovered(_) {
+  claim if succeeds
+      and old @repair is none
+      and event is :added(_) | :recovered(_) | :written_off(_) {
     (@repair is not none) == (leaked > 0 and @leaks_over_limit(date))
   }
 
@@ -180,7 +187,7 @@ pub fn Circuit.record(edit self, date: Date, event: Event) fails Problem {
       repair.opened == open.opened
         and repair.next is :work
         and repair.deadline == if missed < open.deadline { missed } else { open.deadline }
-    } else if event is :added(_) | :recovered(_) {
+    } else if event is :added(_) | :recovered(_) | :written_off(_) {
       repair == open
     } else {
       repair.opened == open.opened and repair.deadline == open.deadline
@@ -306,6 +313,7 @@ pub fn Circuit.record(edit self, date: Date, event: Event) fails Problem {
   match event {
     :added(grams) => @add_gas(date, grams)
     :recovered(grams) => @gas.recover(grams)
+    :written_off(grams) => @gas.write_off(grams)
     :repaired => @record_work(date)
     :tested(kind, outcome) => @record_test(date, kind, outcome)
     :retired => @is_retired = true
@@ -314,8 +322,9 @@ pub fn Circuit.record(edit self, date: Date, event: Event) fails Problem {
 
 spec fn Circuit.is_impossible(self, date: Date, event: Event) -> Bool {
   date < @latest
-    or (@is_retired and event is not :recovered(_))
+    or (@is_retired and event is not :recovered(_) | :written_off(_))
     or (event is :recovered(grams) and @gas.held + grams > @capacity)
+    or (event is :written_off(grams) and grams > @gas.held)
     or (event is :added(grams) and @gas.year_total(date) + grams > max_grams_in_year)
 }
 
@@ -354,7 +363,7 @@ spec fn Circuit.is_chronic(self, date: Date) -> Bool {
 
 fn Circuit.check(self, date: Date, event: Event) {
   if date < @latest { fail Problem.too_early(@latest) }
-  if @is_retired and event is not :recovered(_) { fail Problem.already_retired }
+  if @is_retired and event is not :recovered(_) | :written_off(_) { fail Problem.already_retired }
 
   prove time.days_between(@latest, date) >= 0
   prove @gas.year_total(date) <= max_grams_in_year
@@ -362,6 +371,10 @@ fn Circuit.check(self, date: Date, event: Event) {
   // A slip of the pen here would hide that much leakage later.
   room = @capacity - @gas.held
   if event is :recovered(grams) and grams > room { fail Problem.more_than_it_holds(room) }
+  if event is :written_off(grams) and grams > @gas.held {
+    fail Problem.more_than_is_waiting(@gas.held)
+  }
+
   if event is :added(grams) and @gas.leaked_in_year(date) + grams > max_grams_in_year {
     fail Problem.too_much_gas
   }

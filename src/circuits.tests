@@ -68,11 +68,18 @@ test "a repair below the limit doesn't restart the count" {
   expect circuit.repair?.opened == day(2)
 }
 
+test "gas that's added in place of written-off gas is leakage" {
+  standing =
+    after([(0, :recovered(3000)), (1, :written_off(1200)), (2, :added(3000))]).standing(day(2))
+  expect standing.leaked_in_year == 1200 and standing.repair?.opened == day(2)
+}
+
 test "an impossible entry is rejected" {
   var circuit = after([(5, :recovered(9000))])
   expect circuit.record(day(4), :repaired) fails :too_early(_)
   expect circuit.standing(day(4)) fails :too_early(_)
   expect circuit.record(day(5), :recovered(1001)) fails :more_than_it_holds(1000)
+  expect circuit.record(day(5), :written_off(9001)) fails :more_than_is_waiting(9000)
 }
 
 test "the largest yearly leakage has a rate, and a gram more is rejected" {

@@ -7,4 +7,12 @@ import ./units { Grams }
 // normal running. An inspection is a scheduled search for leaks.
 pub type Test = initial | follow_up | inspection
 pub type Outcome = passed | failed
-pub type Event = added(Grams) | recovered(Grams) | repaired | tested(Test, Outcome) | retired
+
+pub type Event =
+  | added(Grams)
+  | recovered(Grams)
+  // Recovered gas that the circuit doesn't need back, such as an overcharge.
+  | written_off(Grams)
+  | repaired
+  | tested(Test, Outcome)
+  | retired

@@ -8,7 +8,7 @@ const days_in_year = 365
 type Loss { date: Date, grams: Size }
 
 pub type Ledger {
-  // Gas that was recovered from this circuit and hasn't been put back.
+  // Gas that was recovered from this circuit and hasn't been put back or written off.
   pub readonly held: Size = 0,
   // One loss a day, for one year, which keeps each sum short however long the log is.
   losses: List<Loss> = [],
@@ -41,6 +41,15 @@ pub fn Ledger.recover(edit self, grams: Grams) {
   claim every day: Date { @year_total(day) == (old self).year_total(day) }
 
   @held += grams
+}
+
+pub fn Ledger.write_off(edit self, grams: Grams) {
+  proved require grams <= @held
+
+  claim @held == old @held - grams
+  claim every day: Date { @year_total(day) == (old self).year_total(day) }
+
+  @held -= grams
 }
 
 // Records gas that was added, and returns how much of it counts as leakage.

@@ -19,8 +19,10 @@ pub type BadRow =
 BadRow is Shown {
   fn text(self) -> Text {
     match self {
-      :needs_grams(line) => "line {line}: gas that's added or recovered needs its grams"
-      :takes_no_grams(line) => "line {line}: only gas that's added or recovered has grams"
+      :needs_grams(line) =>
+        "line {line}: gas that's added, recovered or written off needs its grams"
+      :takes_no_grams(line) =>
+        "line {line}: only gas that's added, recovered or written off has grams"
       :missing_column(name) => "the header has no column called {name}"
       :hides_entry(line) => "line {line}: a quote runs on past this line, and hides another entry"
     }
@@ -30,6 +32,7 @@ BadRow is Shown {
 type Word =
   | added
   | recovered
+  | written_off
   | repaired
   | initial_passed
   | initial_failed
@@ -81,13 +84,14 @@ fn hides_entry(cell: Str) -> Bool {
 
 fn event_of(row: Row, line: Size) -> Event {
   // Grams on a repair are probably a top-up, which would otherwise go uncounted.
-  if row.grams is not none and row.event is not :added | :recovered {
+  if row.grams is not none and row.event is not :added | :recovered | :written_off {
     fail BadRow.takes_no_grams(line)
   }
 
   match row.event {
     :added => :added(row.grams else fail BadRow.needs_grams(line))
     :recovered => :recovered(row.grams else fail BadRow.needs_grams(line))
+    :written_off => :written_off(row.grams else fail BadRow.needs_grams(line))
     :repaired => :repaired
     :initial_passed => :tested(:initial, :passed)
     :initial_failed => :tested(:initial, :failed)

@@ -8,6 +8,7 @@ test "each word is read as its event" {
   expect parse_row("2026-01-03,north,added,250")
     == Entry { date: day(2), circuit: "north", event: :added(250) }
   expect parse_row("2026-01-03,north,recovered,9").event == :recovered(9)
+  expect parse_row("2026-01-03,north,written_off,9").event == :written_off(9)
   expect parse_row("2026-01-03,north,repaired,").event == :repaired
   expect parse_row("2026-01-03,north,retired,").event == :retired
 
@@ -32,6 +33,7 @@ test "every row is read in its place, even one that repeats the row above" (
     cells: Text = match event {
       :added(grams) => "added,{grams}"
       :recovered(grams) => "recovered,{grams}"
+      :written_off(grams) => "written_off,{grams}"
       :repaired => "repaired,"
       :tested(kind, outcome) => "{kind.name}_{outcome.name},"
       :retired => "retired,"
@@ -60,7 +62,8 @@ test "every name that a circuit can have is read from a log as that name" (text:
 
 test "grams are whole and positive" {
   grams = each("0", "-5", "1.5", "1.500", "2kg", "1000000001", "99999999999999999999")
-  expect parse_row("2026-01-03,north,added,{grams}") fails csv.RecordError {
+  word = each("added", "recovered", "written_off")
+  expect parse_row("2026-01-03,north,{word},{grams}") fails csv.RecordError {
     column: "grams",
     line: 2,
     ..,
@@ -72,7 +75,8 @@ test "grams are whole and positive" {
 test "a row that could be misread is rejected" {
   expect parse_row("2026-01-03,north,added,") fails :needs_grams(2)
   expect parse_row("2026-01-03,north,recovered,") fails :needs_grams(2)
-  for word in Word.all.filter(word => word is not :added | :recovered) {
+  expect parse_row("2026-01-03,north,written_off,") fails :needs_grams(2)
+  for word in Word.all.filter(word => word is not :added | :recovered | :written_off) {
     expect parse_row("2026-01-03,north,{word.name},500") fails :takes_no_grams(2)
   }
 

@@ -81,8 +81,14 @@ test "a mistake in the log is reported by its line, with no standings" with scen
       "line 21: cold-store: the circuit's record takes no date before 2026-02-01",
     ),
     ("2026-05-19,server-room,added,0.5,", "grams: must be a whole number, on line 21"),
-    ("2026-05-19,server-room,added,,", "line 21: gas that's added or recovered needs its grams"),
-    ("2026-05-19,server-room,repaired,5,", "line 21: only gas that's added or recovered has grams"),
+    (
+      "2026-05-19,server-room,added,,",
+      "line 21: gas that's added, recovered or written off needs its grams",
+    ),
+    (
+      "2026-05-19,server-room,repaired,5,",
+      "line 21: only gas that's added, recovered or written off has grams",
+    ),
     (
       "2026-05-19,server-room,added,5,\"\n2026-05-20,server-room,added,5000,\"",
       "line 21: a quote runs on past this line, and hides another entry",
@@ -94,7 +100,7 @@ test "a mistake in the log is reported by its line, with no standings" with scen
     ),
     (
       "2026-05-01,server-room,retired,,",
-      "line 8: server-room: the circuit is retired, so gas can only be recovered from it",
+      "line 8: server-room: the circuit is retired, so gas can only be recovered from it or written off",
     ),
   )
   with_tool(() => {

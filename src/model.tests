@@ -42,10 +42,10 @@ fn Model.rate(self, grams: Int) -> Percent {
 
 fn Model.is_retired(self) -> Bool { @log.any(line => line.event is :retired) }
 
-// Gas added less gas recovered.
+// Gas added less gas recovered. What's written off is as if it had never been recovered.
 fn Line.net(self) -> Int {
   match @event {
-    :added(grams) => grams
+    :added(grams) | :written_off(grams) => grams
     :recovered(grams) => -grams
     else => 0
   }
@@ -259,6 +259,7 @@ type Action =
   | wait(Wait)
   | add(Amount)
   | recover(Amount)
+  | write_off(Amount)
   | work
   | check(Test, Outcome)
   | repair_and_test
@@ -269,6 +270,7 @@ fn Model.events_of(self, action: Action) -> List<Event> {
     :wait(_) => []
     :add(amount) => [:added(@grams(amount))]
     :recover(amount) => [:recovered(@grams(amount))]
+    :write_off(amount) => [:written_off(@grams(amount))]
     :work => [:repaired]
     :check(kind, outcome) => [:tested(kind, outcome)]
     :repair_and_test => [:repaired, :tested(:initial, :passed)]
@@ -281,10 +283,12 @@ type Trial { circuit: Circuit, model: Model, today: Int = 0 }
 
 fn Trial.record(edit self, event: Event) {
   room = @model.capacity - @model.held()
-  if @model.is_retired() and event is not :recovered(_) {
+  if @model.is_retired() and event is not :recovered(_) | :written_off(_) {
     expect @circuit.record(day(@today), event) fails :already_retired
   } else if event is :recovered(grams) and grams > room {
     expect @circuit.record(day(@today), event) fails :more_than_it_holds(_)
+  } else if event is :written_off(grams) and grams > @model.held() {
+    expect @circuit.record(day(@today), event) fails :more_than_is_waiting(_)
   } else {
     @circuit.record(day(@today), event)
     @model.record(@today, event)

@@ -1,7 +1,7 @@
 // Harms that must never happen, each tried through the library's public calls. Every function
 // returns whether the harm was avoided, and its claim says that it always is.
 import time
-import ./circuits { Circuit }
+import ./circuits { Circuit, Standing }
 import ./events { Event, Test }
 import ./policy { Policy }
 import ./units { Date, Grams }
@@ -21,6 +21,22 @@ pub fn servicing_costs_nothing(
   serviced.record(out, :recovered(grams))
   serviced.record(back, :added(grams))
   serviced.standing(later) == untouched.standing(later)
+}
+
+// Writing gas off hides no leakage, lifts no refusal and is no lapse. Only the gas that's waiting
+// to go back is any different.
+pub fn writing_off_changes_nothing_else(
+  untouched: Circuit,
+  grams: Grams,
+  date: Date,
+  later: Date,
+) -> Bool fails circuits.Problem {
+  claim if succeeds { result }
+
+  var circuit = copy untouched
+  circuit.record(date, :written_off(grams))
+  after = circuit.standing(later)
+  untouched.standing(later) == Standing { ..after, held: after.held + grams }
 }
 
 // Nobody can buy time, on that day or any later one, by topping a circuit up.
