@@ -370,3 +370,33 @@ test "writing off more than is waiting rejects the log, whatever day is asked fo
     )
   })
 }
+
+test "a spreadsheet's empty rows are skipped, however wide they are" with scenarios {
+  rows = """
+    2026-03-01,server-room,recovered,3000
+    ,,,
+    2026-03-02,server-room,written_off,3000
+     , ,
+    2026-09-01,server-room,recovered,12000
+    2026-09-02,server-room,added,12000
+    2030-03-01,server-room,added,3000
+    ,,,,,
+    """
+  with_tool(() => {
+    expect run_on_rows("--on 2030-03-01 --circuit server-room", rows).stdout
+      .contains("25.00% a year (3,000 g)")
+  })
+}
+
+test "a message's line number counts the empty rows" with scenarios {
+  rows = """
+    2026-03-01,server-room,recovered,3000
+    2026-03-01,server-room,added,1000
+    ,,,
+    2026-03-02,server-room,written_off,2001
+    """
+  with_tool(() => {
+    result = run_on_rows("--on 2026-03-01", rows)
+    expect result.exit_code == 1 and result.stdout == "" and result.stderr.contains("line 5: ")
+  })
+}
