@@ -143,6 +143,54 @@ test "whatever is typed in a skipped column, every entry is read or the log is r
   expect logbook.entries.map(entry => entry.event) == [:added(1), :added(2), :added(3)]
 }
 
+table Blank     | typed: Str {
+  nothing       | ""
+  spaces        | "  "
+  tab           | "\t"
+  quoted        | `""`
+  quoted_spaces | `" "`
+}
+
+// The second kind has what looks like an empty row inside its circuit's name.
+type SheetRow = entry | entry_of_three_lines | empty(List<Blank>)
+
+test "empty rows change nothing but the line numbers" (rows: List<SheetRow>) {
+  ending = each("\n", "\r\n")
+  var text = each("", "\u{feff}", "\n") + "date,circuit,event,grams"
+  var expected = Logbook { entries: [], lines: [] }
+  for number, row in rows {
+    text += ending
+    if row is :empty(cells) {
+      text += cells.map(cell => cell.typed).join(",")
+      continue
+    }
+
+    name: Text = if row is :entry { "north" } else { "north{ending},,,{ending}wing" }
+    expected.entries.push(Entry { date: day(number), circuit: name, event: :repaired })
+    expected.lines.push(text.count("\n") + 1)
+    text += "{day(number)},\"{name}\",repaired,"
+  }
+
+  expect parse(text) == expected
+}
+
+type Width = Int where 1 <= it <= 7
+
+test "a row with anything in any one cell is rejected by its line" (width: Width, blank: Blank) {
+  var cells = List.filled(width, "{blank.typed}")
+  cells[each(0..width)] = each("x", "0", `","`, `""""`)
+  text = "date,circuit,event,grams,note\n,,\n{cells.join(",")}\n,,,,\n"
+  if width == 5 {
+    expect parse(text) fails csv.RecordError { line: 3, .. }
+  } else {
+    expect parse(text) fails csv.ParseError { line: 3, kind: :wrong_cell_count }
+  }
+}
+
+test "an empty row isn't skipped above the header" {
+  expect parse(",,,\ndate,circuit,event,grams\n") fails :missing_column("date")
+}
+
 test "a log needs its header" {
   missing = each("date", "circuit", "event", "grams")
   expect parse("date,circuit,event,grams\n".replace(missing, "note")) fails :missing_column(name)
