@@ -42,5 +42,6 @@ SPEC.md is a short brief, so these were decided without the owner.
 - One impossible entry rejects the whole log, whatever day is asked for, since a standing without it could be wrong. That's an entry for an unknown circuit, one before its `since` or after its retirement, more recovered gas waiting to go back than its capacity, or more written off than is waiting. The earliest by date is the one that's named.
 - Entries after the day that's asked for don't count, and the report says how many there are in the whole log. A circuit whose `since` is after that day is left out.
 - Circuits' names have to match exactly, apart from spaces around a cell of the log. So a name in the firm's file can't begin or end with a space.
+- An empty row is skipped however many cells it has, and a tab counts as a space there. Line numbers in messages still count it.
 - A quoted cell of the log may have several lines. If it also has a date and an event, each set off by commas or line breaks, it's taken for an entry that stray quotes have hidden, and the log is rejected.
 - So that nothing overflows, an amount is at most 1,000 tonnes, a circuit's additions in a year at most 100 million tonnes, a period at most 36,500 days, and a date no later than the year 9000.

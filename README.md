@@ -35,7 +35,7 @@ Without options, it reports on every circuit as of today. It exits with 0 after 
 | `chronic_percent` | A yearly rate above this, repaired or not, also means replacement. |
 | `replacement_days` | How long the firm then has. |
 
-**The log** is CSV, like [example/log.csv](example/log.csv), with the columns `date`, `circuit`, `event` and `grams`. Other columns are skipped. Dates may come in any order, but a circuit's entries for one day have to be in the order that they happened. The events are:
+**The log** is CSV, like [example/log.csv](example/log.csv), with the columns `date`, `circuit`, `event` and `grams`. Other columns are skipped, and so is a row after the header whose cells are all empty or spaces. Dates may come in any order, but a circuit's entries for one day have to be in the order that they happened. The events are:
 - `added` and `recovered`, with whole grams. Don't log a new circuit's first charge, which would count as leakage.
 - `written_off`, with whole grams, for recovered gas that the circuit doesn't need back
 - `repaired`, `initial_passed`, `initial_failed`, `follow_up_passed` and `follow_up_failed`

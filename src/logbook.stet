@@ -50,7 +50,8 @@ pub fn parse(text: Str) -> Logbook fails BadRow | csv.ParseError | csv.RecordErr
   claim never panics
   claim if succeeds { result.lines.size == result.entries.size }
 
-  var reader = csv.named_reader(text, ',')
+  cleared = clear_empty_rows(text)
+  var reader = csv.named_reader(cleared, ',')
 
   // Without this, an empty file or a lone entry with no header would pass for a clean log.
   for name in ["date", "circuit", "event", "grams"] {
@@ -69,6 +70,38 @@ pub fn parse(text: Str) -> Logbook fails BadRow | csv.ParseError | csv.RecordErr
   }
 
   logbook
+}
+
+// A named reader can't go on after a row of the wrong width. So a spreadsheet's empty rows are
+// first made into blank lines, which it skips but still counts.
+fn clear_empty_rows(text: Str) -> Text {
+  empty_lines = lines_of_empty_rows(text)
+  var cleared = ""
+  for index, line in text.split('\n') {
+    if index > 0 { cleared += "\n" }
+    if not empty_lines.has(index + 1) { cleared += line }
+  }
+
+  cleared
+}
+
+const spaces = ascii_set(" \t")
+
+// A line break isn't a space, so each of these rows is one whole line.
+fn lines_of_empty_rows(text: Str) -> Set<Int> {
+  var reader = csv.reader(text, ','), lines = Set<Int>(), is_header = true
+
+  // This stops at a row that isn't valid CSV. `parse` reports that, unless there's an earlier
+  // mistake.
+  while (reader.next() catch _ { false }) {
+    if not is_header and reader.row.all(cell => cell.trim_chars(spaces).is_empty()) {
+      lines.add(reader.line)
+    }
+
+    is_header = false
+  }
+
+  lines
 }
 
 // Two stray quotes, such as ditto marks, make one valid cell of all that's between them, and the

@@ -187,6 +187,12 @@ test "a row with anything in any one cell is rejected by its line" (width: Width
   }
 }
 
+test "empty rows don't hide a mistake in the CSV, or put it ahead of an earlier one" {
+  expect parse_row(",,\n,\",\n,,,") fails csv.ParseError { line: 3, kind: :unclosed_quote }
+  expect parse_row(",,\n2026-01-03,north,added,\n,\",") fails :needs_grams(3)
+  expect parse_row(",,\n,\"\n\",,") fails csv.RecordError { line: 3, .. }
+}
+
 test "an empty row isn't skipped above the header" {
   expect parse(",,,\ndate,circuit,event,grams\n") fails :missing_column("date")
 }
