@@ -1,13 +1,7 @@
 # Notes
 
 ## Open questions
-SPEC.md is a short brief, so these were decided without the owner.
-
-1. **How is a yearly rate worked out?** As the leakage of the last 365 days over the circuit's capacity. Some regulators instead scale the latest top-up to a year, which flags a fast leak sooner, but has no answer for a first top-up or for two on one day.
-3. **Is a refill allowed while a repair is open?** Yes, until the step that's owed is overdue, since the follow-up test needs a charged circuit. A firm that bans every refill before the repair needs a stricter rule.
-4. **Which are "both required tests"?** An initial test after the work, and then a follow-up test. They may be on one day.
-5. **What makes a repeat leaker?** Going over its limit again and again, or losing a large share of its capacity in a year. The firm sets the numbers. None of them is built in.
-9. **What if one day's entries are out of order, or one is logged twice?** They're taken as written. If gas that's put back is listed above its recovery, it all counts as leakage, and the recovery then hides as much later. A column for the time of day would settle the order.
+None.
 
 ## Rules that must always hold
 1. Gas that I recover and put back into the same circuit never counts as leakage, and every other gram that I add does, including any in place of gas that I wrote off.
@@ -21,6 +15,11 @@ SPEC.md is a short brief, so these were decided without the owner.
 9. A follow-up test never closes a repair whose latest initial test came more than `follow_up_days` before a refill that left the circuit over its limit.
 
 ## Other rules
+- The yearly rate is the leakage of the last 365 days over the circuit's capacity. A top-up is never scaled up to a year.
+- A refill is allowed while a repair is open, until the step that's owed is overdue, since the follow-up test needs a charged circuit.
+- The two required tests are an initial test after the work, and then a follow-up test. They may be on one day.
+- A repeat leaker is one that goes over its limit again and again, or loses a large share of its capacity in a year. The firm sets the numbers.
+- One day's entries are taken as written, even if they're out of order or one is logged twice. If gas that's put back is listed above its recovery, it all counts as leakage, and the recovered gas is left waiting.
 - A deadline's own day is on time, and a rate that equals a limit isn't over it.
 - Logged work, or any failed test or inspection, opens a repair if none is open, with the usual deadline and both tests. So work counts even if the recharge that shows the rate comes after it.
 - A repair during which the rate never went over the limit starts no extra inspections, doesn't count toward replacement, and doesn't restart the count of leakage.
