@@ -46,3 +46,12 @@ write_log 'for (n = 0; n < 250000; n++) {
   print at "added,2000\n" at "repaired,\n" at "initial_passed,\n" at "follow_up_passed,"
 }'
 expect_lines 2001-01-01 1 'replace, due 2001-09-26'
+
+# One repair that's sent back to the work again and again, with write-offs and empty rows between.
+write_firm 1 3
+write_log 'for (n = 0; n < 125000; n++) {
+  at = date(n * 12) ",c0,"
+  print at "added,2000\n" at "repaired,\n" at "initial_passed,\n,,,"
+  print at "recovered,5\n" at "written_off,5\n , \n,,,,,,"
+}'
+expect_lines 6500-01-01 1 'follow-up test, OVERDUE, was due 2000-01-23 (opened 2000-01-01)'
