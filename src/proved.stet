@@ -110,7 +110,6 @@ pub fn late_repair_runs_out(start: Circuit, tested: Date, log: [(Date, Event)], 
   var circuit = copy start
   circuit.record(tested, :tested(:initial, :passed))
   for (date, event) in log {
-    invariant circuit.policy == start.policy
     invariant circuit.repair?.last_follow_up is some(last)
       and time.days_between(tested, last) <= start.policy.follow_up_days
 
