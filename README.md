@@ -28,7 +28,7 @@ Without options, it reports on every circuit as of today. It exits with 0 after 
 |-|-|
 | `leak_limit_percent` | A rate above this opens a repair, and starts extra inspections. |
 | `repair_days` | The work and its initial test are due this long after a repair opens. |
-| `follow_up_days` | The follow-up test is due this long after the initial test passes. The first initial test after the repair's deadline sets the last such date. |
+| `follow_up_days` | The follow-up test is due this long after the initial test passes. The first initial test after the repair's deadline sets the last such date. A top-up over the limit that comes longer than this after the initial test calls for new work. |
 | `inspection_days`, `extra_inspection_days` | The time between normal inspections, and between extra ones. |
 | `quiet_days` | Extra inspections end when one passes at least this long after the repair closed. |
 | `plan_after_leaks`, `replace_after_leaks`, `repeat_days` | After going over the limit so many times in `repeat_days`, a circuit should have its replacement planned, or has to be replaced. |
@@ -56,7 +56,7 @@ date,circuit,event,grams
 ## Use the library
 The library reads no files and no clock. `fleet.survey(firm, entries, today)` gives every circuit's standing, and `logbook.parse` reads the entries from CSV. Another Stet project adds it with `stet add THIS-FOLDER/src firm/fleet`, and then writes `import firm/fleet` or `import firm/fleet/logbook`.
 
-To follow one circuit, record the events of src/events.stet, such as `:added(500)` or `:written_off(500)`. This is from a module in src/:
+The events that it takes, such as `:added(500)` and `:written_off(500)`, are in src/events.stet. To follow one circuit, from a module in src/:
 
 ```stet
 import ./circuits { Circuit }
@@ -78,7 +78,7 @@ fn may_refill_after_service(policy: Policy, serviced: Date, today: Date) -> Bool
 - Writing gas off lowers the gas that's waiting to go back by that much, and changes no other part of a standing. More than is waiting is rejected.
 - A top-up opens a repair exactly when none is open and it takes the rate over the limit. Otherwise only work or a failed test or inspection opens one. A standing never shows the rate since repair over the limit with no repair open, or with normal inspections.
 - A repair closes only after the work, a passed initial test and a passed follow-up test, in that order. A failed test sends it back to the work.
-- A top-up sends a repair back to the work exactly when it has some leakage, leaves the rate over the limit, and comes more than `follow_up_days` after the initial test whose follow-up is owed. So in no log does work that old close the repair.
+- A top-up sends a repair back to the work exactly when it has some leakage, leaves the rate since repair over the limit, and comes more than `follow_up_days` after the initial test whose follow-up is owed. So in no log does work that old close the repair.
 - A repair's deadline for the work and its initial test moves only then, and only to a missed follow-up date that's earlier. A refill puts off none of a repair's dates, and never lifts a refusal.
 - Each initial test that counts gives the follow-up test `follow_up_days`, up to and including the first one after the deadline. That date then never moves, and once it has passed, no series of entries gets a refill allowed until the repair closes.
 - A refill is allowed exactly when the circuit isn't retired, and neither a repair's next step nor a replacement is overdue.
@@ -101,8 +101,9 @@ fn may_refill_after_service(policy: Policy, serviced: Date, today: Date) -> Bool
 The proofs assume that Stet's libraries do what they say.
 
 ## What's only tested
-- Reading the CSV is tested by examples, and on generated and damaged logs. Those have stray quotes in skipped columns, and any name that a circuit can have. Reading the firm's JSON and the options, finding today's date, the messages and the exit codes are tested by examples.
+- Reading the CSV is tested by examples, and on generated and damaged logs. Those have empty rows, stray quotes in skipped columns, and any name that a circuit can have. Reading the firm's JSON and the options, finding today's date, the messages and the exit codes are tested by examples.
 - Which entry a rejected log is blamed on and why, and the order of the circuits, are tested on generated logs, against reading the log day by day.
+- That a true log's leakage is the gas that really escaped is tested on generated leaks, servicing and overcharges.
 - The report's other lines are tested by examples. Their dates, and which are marked overdue, are tested on generated standings too.
 - A script runs logs of a million entries. Measured by hand, they take 1 to 10 seconds and up to 200 MB.
 
