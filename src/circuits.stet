@@ -70,7 +70,7 @@ pub type Circuit {
     repair.deadline < @latest
       and repair.deadline < last
       and time.days_between(@latest, last) <= @policy.follow_up_days
-      and (repair.next is not :follow_up_test(_, _) or repair.due() == last)
+      and (repair.next is not :follow_up_test(_, _, _) or repair.due() == last)
   }
   claim @gas.held <= @capacity
   claim @unrepaired_grams <= max_grams_in_year
@@ -182,8 +182,8 @@ pub fn Circuit.record(edit self, date: Date, event: Event) fails Problem {
   claim if succeeds and old @repair is some(open) and @repair is some(repair) {
     if leaked > 0
         and @leaks_over_limit(date)
-        and open.next is :follow_up_test(missed, tested)
-        and time.days_between(tested, date) > @policy.follow_up_days {
+        and open.next is :follow_up_test(missed, _, recharge_by)
+        and date > recharge_by {
       repair.opened == open.opened
         and repair.next is :work
         and repair.deadline == if missed < open.deadline { missed } else { open.deadline }
@@ -205,15 +205,16 @@ pub fn Circuit.record(edit self, date: Date, event: Event) fails Problem {
       :repaired => after is some(:initial_test)
       :tested(_, :failed) => after is some(:work)
       :tested(:initial, :passed) if before is some(:initial_test) => {
-        after is some(:follow_up_test(due, tested))
+        after is some(:follow_up_test(due, tested, recharge_by))
           and tested == date
+          and time.days_between(date, recharge_by) == @policy.follow_up_days
           and if last_follow_up is some(last) {
             due == last
           } else {
             time.days_between(date, due) == @policy.follow_up_days
           }
       }
-      :tested(:follow_up, :passed) if before is some(:follow_up_test(_, _)) => after is none
+      :tested(:follow_up, :passed) if before is some(:follow_up_test(_, _, _)) => after is none
       :added(_) => after == before or after is some(:work)
       else => after == before
     }
@@ -333,7 +334,7 @@ spec fn Circuit.lapse_in(self, date: Date, event: Event) -> Lapse? {
   match event {
     :added(grams) if grams > @gas.held => :banned_refill(grams - @gas.held, try @refusal(date))
     :tested(:initial, :passed) if owed is not some(:initial_test) => :test_out_of_turn(:initial)
-    :tested(:follow_up, :passed) if owed is not some(:follow_up_test(_, _)) =>
+    :tested(:follow_up, :passed) if owed is not some(:follow_up_test(_, _, _)) =>
       :test_out_of_turn(:follow_up)
     else => none
   }
@@ -439,7 +440,7 @@ fn Circuit.ban(self, today: Date) -> Ban? {
 }
 
 spec fn is_overdue(repair: Repair, today: Date) -> Bool {
-  if repair.next is :follow_up_test(due, _) { today > due } else { today > repair.deadline }
+  if repair.next is :follow_up_test(due, _, _) { today > due } else { today > repair.deadline }
 }
 
 // Returns the standing on `today`, which can't be before the latest entry.

@@ -76,8 +76,8 @@ pub fn old_work_closes_nothing(
   var circuit = Circuit(policy, capacity, since), latest_test = since, has_new_leak = false
   for (date, event) in log {
     invariant circuit.policy == policy and latest_test <= circuit.latest
-    invariant if circuit.repair?.next is some(:follow_up_test(_, tested)) {
-      tested <= latest_test and not has_new_leak
+    invariant if circuit.repair?.next is some(:follow_up_test(_, _, recharge_by)) {
+      time.days_between(latest_test, recharge_by) <= policy.follow_up_days and not has_new_leak
     }
 
     before = circuit.standing(date)

@@ -6,8 +6,12 @@ import ./events { Outcome, Test }
 import ./policy { Policy }
 import ./units { Date, days_after }
 
-// What an open repair needs next. `tested` is the day of the latest initial test that counted.
-pub type Step = work | initial_test | follow_up_test(due: time.Date, tested: Date)
+// What an open repair needs next. `tested` is the day of the latest initial test that counted, and
+// `recharge_by` is the last on which a top-up over the limit can follow it without new work.
+pub type Step =
+  | work
+  | initial_test
+  | follow_up_test(due: time.Date, tested: Date, recharge_by: time.Date)
 
 pub data Repair {
   opened: Date,
@@ -22,7 +26,7 @@ pub data Repair {
 pub fn Repair.due(self) -> time.Date {
   match @next {
     :work | :initial_test => @deadline
-    :follow_up_test(due, _) => due
+    :follow_up_test(due, _, _) => due
   }
 }
 
@@ -34,12 +38,12 @@ fn open_or_new(open: Repair?, policy: Policy, today: Date) -> Repair {
 // Each of the functions below takes the open repair, if there is one, and returns what it becomes.
 
 // Soon after the initial test, a top-up may be the recharge that the follow-up test needs. Any
-// later, it shows a leak that the work didn't mend. This counts from the test, since a last
-// follow-up date may have passed before the test was even done.
+// later, it shows a leak that the work didn't mend. That has its own date, since a last follow-up
+// date may have passed before the test was even done.
 internal fn after_high_rate(open: Repair?, policy: Policy, today: Date) -> Repair {
   repair = open_or_new(open, policy, today)
-  :follow_up_test(due, tested) = repair.next else return repair
-  if time.days_between(tested, today) <= policy.follow_up_days { return repair }
+  :follow_up_test(due, _, recharge_by) = repair.next else return repair
+  if today <= recharge_by { return repair }
 
   // If the repair went back to a later deadline, the top-up would lift its own refusal.
   Repair {
@@ -70,16 +74,17 @@ internal fn after_test(
   repair = try open
   match (repair.next, kind) {
     (:initial_test, :initial) => after_initial_test(repair, policy, today)
-    (:follow_up_test(_, _), :follow_up) => none
+    (:follow_up_test(_, _, _), :follow_up) => none
     else => repair
   }
 }
 
 fn after_initial_test(repair: Repair, policy: Policy, today: Date) -> Repair {
-  due = repair.last_follow_up else days_after(today, policy.follow_up_days)
+  recharge_by = days_after(today, policy.follow_up_days)
+  due = repair.last_follow_up else recharge_by
   Repair {
     ..repair,
-    next: :follow_up_test(due, today),
+    next: :follow_up_test(due, today, recharge_by),
     last_follow_up: if today > repair.deadline { due } else { none },
   }
 }
