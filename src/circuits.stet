@@ -21,6 +21,7 @@ pub type Problem =
   | more_than_is_waiting(held: Size)
   | too_much_gas
   | already_retired
+  | already_shut_down(since: Date)
 
 Problem is Shown {
   fn text(self) -> Text {
@@ -33,6 +34,8 @@ Problem is Shown {
       :too_much_gas => "more than {max_grams_in_year.with_commas()} g was added in a year"
       :already_retired =>
         "the circuit is retired, so gas can only be recovered from it or written off"
+      :already_shut_down(since) =>
+        "the circuit was already shut down on {since}, and no gas has been added since"
     }
   }
 }
@@ -52,6 +55,8 @@ pub type Circuit {
   pub readonly repair: Repair? = none,
   pub readonly schedule: Schedule,
   pub readonly is_retired: Bool = false,
+  // The day on which it was emptied, if no gas has been added since.
+  pub readonly shut_down: Date? = none,
   // Whether the rate has gone over the limit, with no repair closed since.
   is_over_limit: Bool = false,
   gas: gas.Ledger = gas.Ledger(),
@@ -72,6 +77,7 @@ pub type Circuit {
       and time.days_between(@latest, last) <= @policy.follow_up_days
       and (repair.next is not :follow_up_test(_, _, _) or repair.due() == last)
   }
+  claim if @shut_down is some(since) { since <= @latest }
   claim @gas.held <= @capacity
   claim @unrepaired_grams <= max_grams_in_year
   claim every day: Date {
@@ -97,6 +103,8 @@ pub data Standing {
   limit: Percent,
   // Recovered gas that can go back without counting as leakage.
   held: Size,
+  // The day on which it was emptied, if no gas has been added since.
+  shut_down: Date?,
   repair: Repair?,
   schedule: Schedule,
   outlook: Outlook,
@@ -110,7 +118,7 @@ pub fn Circuit.new(policy: Policy, capacity: Grams, since: Date) -> Circuit {
   claim result.latest == since and result.unrepaired_grams == 0 and not result.is_over_limit
 
   // It's in service and on normal inspections, with nothing against it.
-  claim not result.is_retired and result.findings.is_empty()
+  claim not result.is_retired and result.shut_down is none and result.findings.is_empty()
   claim result.history.deadline is none and result.history.leaks.is_empty()
   claim result.schedule.regime is :normal
     and time.days_between(since, result.schedule.due) == policy.inspection_days
@@ -126,6 +134,15 @@ pub fn Circuit.record(edit self, date: Date, event: Event) fails Problem {
   claim fails == (old self).is_impossible(date, event)
   claim @policy == old @policy and @capacity == old @capacity
   claim if succeeds { @latest == date }
+
+  // A shutdown lasts until any gas is added.
+  claim if succeeds {
+    match event {
+      :shut_down => @shut_down == date
+      :added(_) => @shut_down is none
+      else => @shut_down == old @shut_down
+    }
+  }
 
   // Only gas beyond what was recovered is leakage, and it counts for 365 days.
   spec leaked = if event is :added(grams) { max(grams - old @gas.held, 0) } else { 0 }
@@ -167,7 +184,7 @@ pub fn Circuit.record(edit self, date: Date, event: Event) fails Problem {
 
   claim if succeeds
       and old @repair is none
-      and event is :added(_) | :recovered(_) | :written_off(_) {
+      and event is :added(_) | :recovered(_) | :written_off(_) | :shut_down {
     (@repair is not none) == (leaked > 0 and @leaks_over_limit(date))
   }
 
@@ -187,7 +204,7 @@ pub fn Circuit.record(edit self, date: Date, event: Event) fails Problem {
       repair.opened == open.opened
         and repair.next is :work
         and repair.deadline == if missed < open.deadline { missed } else { open.deadline }
-    } else if event is :added(_) | :recovered(_) | :written_off(_) {
+    } else if event is :added(_) | :recovered(_) | :written_off(_) | :shut_down {
       repair == open
     } else {
       repair.opened == open.opened and repair.deadline == open.deadline
@@ -317,6 +334,7 @@ pub fn Circuit.record(edit self, date: Date, event: Event) fails Problem {
     :written_off(grams) => @gas.write_off(grams)
     :repaired => @record_work(date)
     :tested(kind, outcome) => @record_test(date, kind, outcome)
+    :shut_down => @shut_down = date
     :retired => @is_retired = true
   }
 }
@@ -324,6 +342,7 @@ pub fn Circuit.record(edit self, date: Date, event: Event) fails Problem {
 spec fn Circuit.is_impossible(self, date: Date, event: Event) -> Bool {
   date < @latest
     or (@is_retired and event is not :recovered(_) | :written_off(_))
+    or (event is :shut_down and @shut_down is not none)
     or (event is :recovered(grams) and @gas.held + grams > @capacity)
     or (event is :written_off(grams) and grams > @gas.held)
     or (event is :added(grams) and @gas.year_total(date) + grams > max_grams_in_year)
@@ -365,6 +384,7 @@ spec fn Circuit.is_chronic(self, date: Date) -> Bool {
 fn Circuit.check(self, date: Date, event: Event) {
   if date < @latest { fail Problem.too_early(@latest) }
   if @is_retired and event is not :recovered(_) | :written_off(_) { fail Problem.already_retired }
+  if event is :shut_down and @shut_down is some(since) { fail Problem.already_shut_down(since) }
 
   prove time.days_between(@latest, date) >= 0
   prove @gas.year_total(date) <= max_grams_in_year
@@ -384,6 +404,7 @@ fn Circuit.check(self, date: Date, event: Event) {
 fn Circuit.add_gas(edit self, date: Date, grams: Grams) {
   proved require date == @latest and @gas.year_total(date) + grams <= max_grams_in_year
 
+  @shut_down = none
   ban = @ban(date)
   leaked = @gas.add(date, grams)
   if leaked == 0 { return }
@@ -454,6 +475,7 @@ pub fn Circuit.standing(self, today: Date) -> Standing fails Problem {
         == share_of(@capacity, min(result.leaked_in_year, @unrepaired_grams))
       and result.limit == @policy.leak_limit_percent
       and result.held == @gas.held
+      and result.shut_down == @shut_down
       and result.repair == @repair
       and result.schedule == @schedule
       and result.findings == @findings
@@ -490,6 +512,7 @@ pub fn Circuit.standing(self, today: Date) -> Standing fails Problem {
     unrepaired_rate: unrepaired_rate(@capacity, leaked_in_year, @unrepaired_grams),
     limit: @policy.leak_limit_percent,
     held: @gas.held,
+    shut_down: @shut_down,
     repair: @repair,
     schedule: @schedule,
     outlook: @history.outlook(@policy, today),

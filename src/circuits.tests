@@ -256,6 +256,18 @@ test "a retired circuit can only be emptied, and retiring it closes no repair" {
   expect circuit.standing(day(2)).ban == :retired and circuit.repair is not none
   expect circuit.record(
     day(3),
-    each(Event.added(1), Event.repaired, Event.retired),
+    each(Event.added(1), Event.repaired, Event.shut_down, Event.retired),
   ) fails :already_retired
+}
+
+test "a shutdown moves no gas, and lasts until any is added" {
+  var circuit = after([(1, :recovered(500)), (2, :shut_down), (3, :recovered(100)), (3, :repaired)])
+  expect circuit.standing(day(9)).shut_down == day(2) and circuit.standing(day(9)).held == 600
+  expect circuit.record(day(9), :shut_down) fails :already_shut_down(since) and since == day(2)
+
+  circuit.record(day(9), :added(each(1, 600, 601)))
+  expect circuit.standing(day(9)).shut_down is none
+
+  circuit.record(day(9), :shut_down)
+  expect circuit.standing(day(9)).shut_down == day(9)
 }

@@ -15,4 +15,6 @@ pub type Event =
   | written_off(Grams)
   | repaired
   | tested(Test, Outcome)
+  // The circuit has been emptied, until gas is next added. Its recovery is logged separately.
+  | shut_down
   | retired

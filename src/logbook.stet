@@ -40,6 +40,7 @@ type Word =
   | follow_up_failed
   | inspection_passed
   | inspection_failed
+  | shut_down
   | retired
 
 data Row { date: Date, circuit: Name, event: Word, grams: Grams? }
@@ -132,6 +133,7 @@ fn event_of(row: Row, line: Size) -> Event {
     :follow_up_failed => :tested(:follow_up, :failed)
     :inspection_passed => :tested(:inspection, :passed)
     :inspection_failed => :tested(:inspection, :failed)
+    :shut_down => :shut_down
     :retired => :retired
   }
 }

@@ -10,6 +10,7 @@ test "each word is read as its event" {
   expect parse_row("2026-01-03,north,recovered,9").event == :recovered(9)
   expect parse_row("2026-01-03,north,written_off,9").event == :written_off(9)
   expect parse_row("2026-01-03,north,repaired,").event == :repaired
+  expect parse_row("2026-01-03,north,shut_down,").event == :shut_down
   expect parse_row("2026-01-03,north,retired,").event == :retired
 
   kind = each(Test.all)
@@ -36,6 +37,7 @@ test "every row is read in its place, even one that repeats the row above" (
       :written_off(grams) => "written_off,{grams}"
       :repaired => "repaired,"
       :tested(kind, outcome) => "{kind.name}_{outcome.name},"
+      :shut_down => "shut_down,"
       :retired => "retired,"
     }
 

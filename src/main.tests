@@ -400,3 +400,18 @@ test "a message's line number counts the empty rows" with scenarios {
     expect result.exit_code == 1 and result.stdout == "" and result.stderr.contains("line 5: ")
   })
 }
+
+test "a second shutdown rejects the log, whatever day is asked for" with scenarios {
+  rows = """
+    2026-03-01,roof-chiller,added,5000
+    2026-03-10,roof-chiller,recovered,38000
+    2026-03-10,roof-chiller,shut_down,
+    2026-04-01,roof-chiller,shut_down,
+    """
+  with_tool(() => {
+    expect run_on_rows("--on 2026-03-05", rows) == failure(
+      1,
+      "log: line 5: roof-chiller: the circuit was already shut down on 2026-03-10, and no gas has been added since",
+    )
+  })
+}

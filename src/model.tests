@@ -42,6 +42,12 @@ fn Model.rate(self, grams: Int) -> Percent {
 
 fn Model.is_retired(self) -> Bool { @log.any(line => line.event is :retired) }
 
+// The day of the shutdown that's in force after this many lines.
+fn Model.shut_down(self, count: Int) -> Int? {
+  line = try @log[..count].last_where(line => line.event is :shut_down | :added(_))
+  if line.event is :shut_down { line.day } else { none }
+}
+
 // Gas added less gas recovered. What's written off is as if it had never been recovered.
 fn Line.net(self) -> Int {
   match @event {
@@ -220,6 +226,7 @@ fn Model.standing(self, today: Int) -> Standing {
     unrepaired_rate: @rate(@unrepaired(today)),
     limit: @policy.leak_limit_percent,
     held: @held(),
+    shut_down: @shut_down(@log.size).map(since => day(since)),
     repair: @repair(),
     schedule: @schedule(),
     outlook,
