@@ -44,7 +44,11 @@ Problem is Shown {
 pub type Ban = retired | replacement_overdue | repair_overdue
 
 // Something that happened but shouldn't have. It stays in the record, since the log is of facts.
-pub type Lapse = banned_refill(grams: Size, Ban) | test_out_of_turn(Test)
+pub type Lapse =
+  | banned_refill(grams: Size, Ban)
+  | test_out_of_turn(Test)
+  | test_while_shut_down(Test)
+
 pub data Finding { date: Date, lapse: Lapse }
 
 pub type Circuit {
@@ -211,8 +215,9 @@ pub fn Circuit.record(edit self, date: Date, event: Event) fails Problem {
     }
   }
 
-  // The only way to close a repair is the work, then the initial test, then the follow-up test.
-  // Only work, a failed test or a top-up opens one.
+  // The only way to close a repair is the work, then the initial test, then the follow-up test on a
+  // running circuit. Only work, a failed test or a top-up opens one.
+  spec is_running = old @shut_down is none
   spec before = (old @repair)?.next
   spec last_follow_up = (old @repair)?.last_follow_up
 
@@ -231,7 +236,8 @@ pub fn Circuit.record(edit self, date: Date, event: Event) fails Problem {
             time.days_between(date, due) == @policy.follow_up_days
           }
       }
-      :tested(:follow_up, :passed) if before is some(:follow_up_test(_, _, _)) => after is none
+      :tested(:follow_up, :passed) if is_running and before is some(:follow_up_test(_, _, _)) =>
+        after is none
       :added(_) => after == before or after is some(:work)
       else => after == before
     }
@@ -257,11 +263,13 @@ pub fn Circuit.record(edit self, date: Date, event: Event) fails Problem {
     (@schedule.regime is not :normal) == (leaked > 0 and @leaks_over_limit(date))
   }
 
-  // They end only when one passes, a whole quiet period after the last repair closed.
+  // They end only when one passes on a running circuit, a whole quiet period after the last repair
+  // closed.
   claim if succeeds and regime is not :normal {
     (@schedule.regime is :normal)
       == (regime is :extra_after_repair(end)
         and date >= end
+        and is_running
         and event is :tested(:inspection, :passed))
   }
 
@@ -270,8 +278,11 @@ pub fn Circuit.record(edit self, date: Date, event: Event) fails Problem {
       or (regime is :extra_during_repair and time.days_between(date, end) == @policy.quiet_days)
   }
 
-  // An inspection sets the date of the next, and a rate over the limit can bring that forward.
-  claim if succeeds and event is :tested(:inspection, _) {
+  // A running circuit's inspection sets the date of the next, and a rate over the limit can bring
+  // that forward.
+  spec is_inspection = is_running and event is :tested(:inspection, _)
+
+  claim if succeeds and is_inspection {
     time.days_between(date, @schedule.due)
       == if @schedule.regime is :normal {
         @policy.inspection_days
@@ -280,7 +291,7 @@ pub fn Circuit.record(edit self, date: Date, event: Event) fails Problem {
       }
   }
 
-  claim if succeeds and event is not :tested(:inspection, _) {
+  claim if succeeds and not is_inspection {
     if leaked > 0 and @leaks_over_limit(date) {
       time.days_between(date, @schedule.due)
         == min(time.days_between(date, old @schedule.due), @policy.extra_inspection_days)
@@ -290,7 +301,7 @@ pub fn Circuit.record(edit self, date: Date, event: Event) fails Problem {
   }
 
   // Nothing but an inspection puts off the next one.
-  claim event is :tested(:inspection, _) or @schedule.due <= old @schedule.due
+  claim is_inspection or @schedule.due <= old @schedule.due
 
   // Going over the limit counts as one leak, however many refills follow under that repair.
   claim if succeeds and @history.deadline is none {
@@ -316,8 +327,9 @@ pub fn Circuit.record(edit self, date: Date, event: Event) fails Problem {
   claim if old @history.deadline is not none { @history.deadline == old @history.deadline }
   claim @is_retired == (old @is_retired or (succeeds and event is :retired))
 
-  // The only lapses are new gas while refills are refused, and a verification test that passes out
-  // of turn. Each is listed for good.
+  // The only lapses are new gas while refills are refused, a follow-up test or inspection that
+  // passes during a shutdown, and a verification test that passes out of turn. Each is listed for
+  // good.
   claim if succeeds {
     lapse = (old self).lapse_in(date, event)
     @findings == match lapse {
@@ -352,6 +364,8 @@ spec fn Circuit.lapse_in(self, date: Date, event: Event) -> Lapse? {
   owed = @repair?.next
   match event {
     :added(grams) if grams > @gas.held => :banned_refill(grams - @gas.held, try @refusal(date))
+    :tested(:follow_up, :passed) if @shut_down is not none => :test_while_shut_down(:follow_up)
+    :tested(:inspection, :passed) if @shut_down is not none => :test_while_shut_down(:inspection)
     :tested(:initial, :passed) if owed is not some(:initial_test) => :test_out_of_turn(:initial)
     :tested(:follow_up, :passed) if owed is not some(:follow_up_test(_, _, _)) =>
       :test_out_of_turn(:follow_up)
@@ -432,6 +446,12 @@ fn Circuit.record_work(edit self, date: Date) {
 fn Circuit.record_test(edit self, date: Date, kind: Test, outcome: Outcome) {
   proved require date == @latest
 
+  // An empty circuit can't show that it doesn't leak in normal running.
+  if @shut_down is not none and kind is not :initial and outcome is :passed {
+    @findings.push(Finding { date, lapse: :test_while_shut_down(kind) })
+    return
+  }
+
   repair = repairs.after_test(@repair, @policy, date, kind, outcome)
   if repair == @repair and outcome is :passed and kind is not :inspection {
     @findings.push(Finding { date, lapse: :test_out_of_turn(kind) })
@@ -439,7 +459,7 @@ fn Circuit.record_test(edit self, date: Date, kind: Test, outcome: Outcome) {
 
   @repair = repair
   @schedule.follow_repair(@policy, date, is_open: @repair is not none)
-  if kind is :inspection { @schedule.inspect(@policy, date, outcome) }
+  if kind is :inspection and @shut_down is none { @schedule.inspect(@policy, date, outcome) }
 
   // Other repairs don't restart the count, or a series of small ones could hide any leak.
   if @repair is none and @is_over_limit {

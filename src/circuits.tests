@@ -271,3 +271,24 @@ test "a shutdown moves no gas, and lasts until any is added" {
   circuit.record(day(9), :shut_down)
   expect circuit.standing(day(9)).shut_down == day(9)
 }
+
+test "a follow-up test closes a repair only after the recharge" {
+  var circuit = after([(0, :shut_down), (0, :repaired), (0, :tested(:initial, :passed))])
+  circuit.record(day(0), :tested(:follow_up, :passed))
+  expect circuit.repair?.due() == day(10)
+
+  circuit.record(day(0), :added(1))
+  circuit.record(day(0), :tested(:follow_up, :passed))
+  expect circuit.repair is none
+}
+
+test "an inspection of an empty circuit sets no date, and matters only if it fails" {
+  var circuit = repaired_leaker()
+  circuit.record(day(200), :shut_down)
+  circuit.record(day(200), :tested(:inspection, :passed))
+  expect circuit.schedule == Schedule { regime: :extra_after_repair(day(190)), due: day(90) }
+
+  circuit.record(day(200), :tested(:inspection, :failed))
+  expect circuit.schedule == Schedule { regime: :extra_during_repair, due: day(90) }
+  expect circuit.repair?.opened == day(200) and circuit.findings.size == 1
+}

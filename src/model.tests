@@ -150,7 +150,7 @@ fn Model.schedule(self) -> Schedule {
       due = min(due, line.day + @policy.extra_inspection_days)
     }
 
-    if line.event is :tested(:inspection, _) {
+    if line.event is :tested(:inspection, _) and @shut_down(at) is none {
       if not open and line.day >= quiet_until { is_extra = false }
       due = line.day
         + if is_extra { @policy.extra_inspection_days } else { @policy.inspection_days }
@@ -170,6 +170,11 @@ fn Model.schedule(self) -> Schedule {
 
 fn Model.record(edit self, today: Int, event: Event) {
   at = @log.size
+  if @shut_down(at) is not none and event is :tested(kind, :passed) and kind is not :initial {
+    @findings.push(Finding { date: day(today), lapse: :test_while_shut_down(kind) })
+    return
+  }
+
   ban = @ban(today)
   owed = @repair()?.next
   @log.push(Line { day: today, event })
@@ -272,6 +277,7 @@ type Action =
   | check(Test, Outcome)
   | repair_and_test
   | repair_fully
+  | shut_down
 
 fn Model.events_of(self, action: Action) -> List<Event> {
   match action {
@@ -283,6 +289,7 @@ fn Model.events_of(self, action: Action) -> List<Event> {
     :check(kind, outcome) => [:tested(kind, outcome)]
     :repair_and_test => [:repaired, :tested(:initial, :passed)]
     :repair_fully => [:repaired, :tested(:initial, :passed), :tested(:follow_up, :passed)]
+    :shut_down => [:shut_down]
   }
 }
 
@@ -293,6 +300,8 @@ fn Trial.record(edit self, event: Event) {
   room = @model.capacity - @model.held()
   if @model.is_retired() and event is not :recovered(_) | :written_off(_) {
     expect @circuit.record(day(@today), event) fails :already_retired
+  } else if event is :shut_down and @model.shut_down(@model.log.size) is not none {
+    expect @circuit.record(day(@today), event) fails :already_shut_down(_)
   } else if event is :recovered(grams) and grams > room {
     expect @circuit.record(day(@today), event) fails :more_than_it_holds(_)
   } else if event is :written_off(grams) and grams > @model.held() {
@@ -319,14 +328,17 @@ fn Trial.run(edit self, actions: [Action]) {
 data Life { in_service: List<Action>, retired: List<Action> }
 
 fn compare(policy: Policy, capacity: Grams, life: Life) {
-  var trial = Trial {
-    circuit: Circuit(policy, capacity, day(0)),
-    model: Model { policy, capacity },
-  }
+  // Few repairs close in a life that's full of shutdowns, so it's also tried without them.
+  for in_service in [life.in_service, life.in_service.filter(action => action is not :shut_down)] {
+    var trial = Trial {
+      circuit: Circuit(policy, capacity, day(0)),
+      model: Model { policy, capacity },
+    }
 
-  trial.run(life.in_service)
-  trial.record(:retired)
-  trial.run(life.retired)
+    trial.run(in_service)
+    trial.record(:retired)
+    trial.run(life.retired)
+  }
 }
 
 test "a circuit agrees with the model after every step" (life: Life) { compare(firm, 10_000, life) }

@@ -4,6 +4,7 @@ pub module
 import printf
 import time
 import ./circuits { Ban, Lapse, Standing }
+import ./events { Test }
 import ./fleet { Survey }
 import ./inspections { Regime }
 import ./repairs { Repair }
@@ -125,7 +126,13 @@ fn lapse(found: Lapse) -> Text {
   match found {
     :banned_refill(amount, ban) =>
       "{grams(amount)} added although refills were refused ({reason(ban)})"
-    :test_out_of_turn(kind) =>
-      "{kind.name.replace("_", "-")} test didn't count, as it wasn't the step owed"
+    :test_out_of_turn(kind) => "{test_name(kind)} didn't count, as it wasn't the step owed"
+    :test_while_shut_down(kind) => "{test_name(kind)} didn't count, as the circuit was shut down"
   }
+}
+
+table test_name(kind: Test) -> Str {
+  :initial    => "initial test"
+  :follow_up  => "follow-up test"
+  :inspection => "inspection"
 }

@@ -132,6 +132,25 @@ test "a lapse names its own test or refusal" {
   ]
 }
 
+test "on a shutdown's first and last days, the log's order says which tests count" {
+  text = report_on(5, [
+    (1, :tested(:inspection, :passed)),
+    (1, :shut_down),
+    (1, :tested(:inspection, :passed)),
+    (3, :tested(:initial, :passed)),
+    (5, :tested(:follow_up, :passed)),
+    (5, :added(1)),
+    (5, :tested(:follow_up, :passed)),
+    (5, :tested(:inspection, :passed)),
+  ])
+  expect values_of(text, "Lapse") == [
+    "2026-01-02: inspection didn't count, as the circuit was shut down",
+    "2026-01-04: initial test didn't count, as it wasn't the step owed",
+    "2026-01-06: follow-up test didn't count, as the circuit was shut down",
+    "2026-01-06: follow-up test didn't count, as it wasn't the step owed",
+  ]
+}
+
 test "a single later entry is mentioned" {
   expect describe_all(Survey { standings: Map(), later_entries: 1 }, day(0))
     == "Standing on 2026-01-01\nNot counted: 1 later entry in the log\n"
