@@ -4,11 +4,12 @@ pub module
 import time
 import ./events { Event, Outcome, Test }
 import ./gas
+import ./idle { IdleDays }
 import ./inspections { Schedule }
 import ./policy { Policy }
 import ./repairs { Repair }
 import ./replacement { Outlook }
-import ./units { Date, Grams, Percent, share_of }
+import ./units { Date, Grams, Percent, days_after, share_of }
 
 // Far beyond any real log. Past it, a rate could overflow.
 const max_grams_in_year = 100_000_000_000_000
@@ -56,6 +57,7 @@ pub type Circuit {
   pub readonly capacity: Grams,
   // The date of the latest entry, or else the one on which the record began.
   pub readonly latest: Date,
+  // These two have their dates as of `latest`. A standing also counts the idle days since then.
   pub readonly repair: Repair? = none,
   pub readonly schedule: Schedule,
   pub readonly is_retired: Bool = false,
@@ -107,7 +109,8 @@ pub data Standing {
   limit: Percent,
   // Recovered gas that can go back without counting as leakage.
   held: Size,
-  // The day on which it was emptied, if no gas has been added since.
+  // The day on which it was emptied, if no gas has been added since. The repair and the schedule
+  // are then as if it were recharged on the day that was asked for.
   shut_down: Date?,
   repair: Repair?,
   schedule: Schedule,
@@ -339,7 +342,7 @@ pub fn Circuit.record(edit self, date: Date, event: Event) fails Problem {
   }
 
   @check(date, event)
-  @latest = date
+  @pass_days(date)
   match event {
     :added(grams) => @add_gas(date, grams)
     :recovered(grams) => @gas.recover(grams)
@@ -415,6 +418,31 @@ fn Circuit.check(self, date: Date, event: Event) {
   }
 }
 
+// The idle days that are over by `today`, and that the stored dates don't allow for yet. A retired
+// circuit owes nothing, so its dates stay as they were left.
+fn Circuit.idle_days(self, today: Date) -> IdleDays? {
+  since = try @shut_down
+  first: time.Date = if since == @latest { days_after(since, 1) } else { @latest }
+  if first < today and not @is_retired { IdleDays { first, until: today } } else { none }
+}
+
+fn Circuit.repair_on(self, today: Date) -> Repair? {
+  idle = @idle_days(today) else return @repair
+  @repair?.postponed(idle)
+}
+
+fn Circuit.schedule_on(self, today: Date) -> Schedule {
+  idle = @idle_days(today) else return @schedule
+  @schedule.postponed(idle)
+}
+
+fn Circuit.pass_days(edit self, today: Date) {
+  (repair, schedule) = (@repair_on(today), @schedule_on(today))
+  @repair = repair
+  @schedule = schedule
+  @latest = today
+}
+
 fn Circuit.add_gas(edit self, date: Date, grams: Grams) {
   proved require date == @latest and @gas.year_total(date) + grams <= max_grams_in_year
 
@@ -476,7 +504,7 @@ fn unrepaired_rate(capacity: Grams, leaked_in_year: Size, leaked_since_repair: S
 fn Circuit.ban(self, today: Date) -> Ban? {
   if @is_retired { return :retired }
   if @history.deadline is some(deadline) and today > deadline { return :replacement_overdue }
-  if @repair is some(repair) and today > repair.due() { return :repair_overdue }
+  if @repair_on(today) is some(repair) and today > repair.due() { return :repair_overdue }
   none
 }
 
@@ -533,8 +561,8 @@ pub fn Circuit.standing(self, today: Date) -> Standing fails Problem {
     limit: @policy.leak_limit_percent,
     held: @gas.held,
     shut_down: @shut_down,
-    repair: @repair,
-    schedule: @schedule,
+    repair: @repair_on(today),
+    schedule: @schedule_on(today),
     outlook: @history.outlook(@policy, today),
     findings: @findings,
   }

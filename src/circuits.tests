@@ -292,3 +292,52 @@ test "an inspection of an empty circuit sets no date, and matters only if it fai
   expect circuit.schedule == Schedule { regime: :extra_during_repair, due: day(90) }
   expect circuit.repair?.opened == day(200) and circuit.findings.size == 1
 }
+
+test "only whole days of a shutdown move a date, and only once they're over" {
+  (today, deadline) = each((10, 30), (11, 30), (12, 31), (500, 519))
+  var circuit = after([(0, :added(2000)), (10, :shut_down)])
+  expect circuit.standing(day(today)).repair?.deadline == day(deadline)
+
+  circuit.record(day(today), :added(1))
+  expect circuit.standing(day(900)).repair
+    == Repair { opened: day(0), deadline: day(deadline), next: :work }
+}
+
+test "a shutdown on a deadline's own day is too late to move it" {
+  expect after([(0, :added(2000)), (29, :shut_down)]).standing(day(900)).ban is none
+  expect after([(0, :added(2000)), (30, :shut_down)]).standing(day(31)).ban == :repair_overdue
+}
+
+test "the time for a recharge moves even if the last follow-up date has passed" {
+  var circuit = after([
+    (0, :added(2000)),
+    (31, :repaired),
+    (31, :tested(:initial, :passed)),
+    (50, :shut_down),
+    (60, :repaired),
+    (60, :tested(:initial, :passed)),
+    (100, :added(1)),
+    (110, :added(1)),
+  ])
+  expect circuit.repair?.next == :follow_up_test(day(41), day(60), day(110))
+  expect circuit.standing(day(110)).ban == :repair_overdue
+
+  circuit.record(day(111), :added(1))
+  expect circuit.repair?.next == :work
+}
+
+test "a retired circuit's dates stop moving" {
+  standing = after([(0, :added(2000)), (1, :shut_down), (12, :retired)]).standing(day(500))
+  expect standing.repair?.deadline == day(40) and standing.shut_down == day(1)
+}
+
+test "the longest periods still fit after the longest shutdown" {
+  longest = Policy { ..firm, repair_days: 36_500, inspection_days: 36_500 }
+  first = time.Date { year: 0, month: 1, day: 1 }
+  var circuit = Circuit.new(longest, 10_000, first)
+  circuit.record(first, :repaired)
+  circuit.record(first, :shut_down)
+  standing = circuit.standing(time.Date { year: 9000, month: 12, day: 31 })
+  expect "{standing.schedule.due}" == "9100-12-06"
+    and standing.repair?.deadline == standing.schedule.due
+}

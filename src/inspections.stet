@@ -3,6 +3,7 @@ pub module
 
 import time
 import ./events { Outcome }
+import ./idle { IdleDays }
 import ./policy { Policy }
 import ./units { Date, days_after }
 
@@ -15,6 +16,16 @@ pub data Schedule { regime: Regime, due: time.Date }
 
 internal fn Schedule.new(policy: Policy, since: Date) -> Schedule {
   Schedule { regime: :normal, due: days_after(since, policy.inspection_days) }
+}
+
+internal fn Schedule.postponed(self, idle: IdleDays) -> Schedule {
+  Schedule {
+    regime: match @regime {
+      :normal | :extra_during_repair => @regime
+      :extra_after_repair(quiet_until) => :extra_after_repair(idle.move(quiet_until))
+    },
+    due: idle.move(@due),
+  }
 }
 
 // Extra inspections never put off one that was due sooner.

@@ -27,6 +27,10 @@ type Model {
   policy: Policy,
   capacity: Grams,
   log: List<Line> = [],
+  today: Int = 0,
+  // The days before today that weren't idle. The periods that a shutdown stops are counted along
+  // these.
+  days_with_gas: List<Int> = [],
   jobs: List<Job> = [],
   replace_by: Int? = none,
   findings: List<Finding> = [],
@@ -46,6 +50,21 @@ fn Model.is_retired(self) -> Bool { @log.any(line => line.event is :retired) }
 fn Model.shut_down(self, count: Int) -> Int? {
   line = try @log[..count].last_where(line => line.event is :shut_down | :added(_))
   if line.event is :shut_down { line.day } else { none }
+}
+
+fn Model.wait_until(edit self, later: Int) {
+  emptied = if @is_retired() { none } else { @shut_down(@log.size) }
+  for number in @today..later {
+    if emptied is none or emptied == number { @days_with_gas.push(number) }
+  }
+
+  @today = later
+}
+
+// The last day of a period that began on `start`, if the circuit has gas from today on.
+fn Model.end_of(self, start: Int, period: Int) -> Int {
+  at = @days_with_gas.partition_point(number => number < start) + period
+  if at < @days_with_gas.size { @days_with_gas[at] } else { @today + at - @days_with_gas.size }
 }
 
 // Gas added less gas recovered. What's written off is as if it had never been recovered.
@@ -83,7 +102,7 @@ fn Model.unrepaired(self, today: Int) -> Int {
 fn Model.open_job(self) -> Job? { @jobs.first_where(job => job.closed is none) }
 
 fn Model.deadline(self, job: Job) -> time.Date {
-  var earliest: time.Date = day(@log[job.opened].day + @policy.repair_days)
+  var earliest: time.Date = day(@end_of(@log[job.opened].day, @policy.repair_days))
   for (_, missed) in job.sent_back {
     if missed < earliest { earliest = missed }
   }
@@ -94,7 +113,7 @@ fn Model.deadline(self, job: Job) -> time.Date {
 // The first initial test after the deadline gives the repair its last follow-up date.
 fn Model.last_follow_up(self, job: Job) -> Int? {
   late = try job.initials.first_where(at => day(@log[at].day) > @deadline(job))
-  @log[late].day + @policy.follow_up_days
+  @end_of(@log[late].day, @policy.follow_up_days)
 }
 
 // What the open repair needs, or none if the log has its work and then both tests.
@@ -110,7 +129,7 @@ fn Model.next_step(self, job: Job) -> Step? {
   if since[initial..].any(line => line.event is :tested(:follow_up, :passed)) { return none }
 
   tested = since[initial].day
-  recharge_by = tested + @policy.follow_up_days
+  recharge_by = @end_of(tested, @policy.follow_up_days)
   Step.follow_up_test(day(@last_follow_up(job) else recharge_by), day(tested), day(recharge_by))
 }
 
@@ -137,23 +156,25 @@ fn Model.ban(self, today: Int) -> Ban? {
 }
 
 fn Model.schedule(self) -> Schedule {
-  var is_extra = false, due: Int = @policy.inspection_days, open = false, quiet_until = 0
+  var is_extra = false, due = @end_of(0, @policy.inspection_days), open = false, quiet_until = 0
   for at, line in @log {
     if @jobs.any(job => job.opened == at) { open = true }
     if @jobs.any(job => job.closed == at) {
       open = false
-      quiet_until = line.day + @policy.quiet_days
+      quiet_until = @end_of(line.day, @policy.quiet_days)
     }
 
     if @jobs.any(job => job.went_over == at) {
       is_extra = true
-      due = min(due, line.day + @policy.extra_inspection_days)
+      due = min(due, @end_of(line.day, @policy.extra_inspection_days))
     }
 
     if line.event is :tested(:inspection, _) and @shut_down(at) is none {
       if not open and line.day >= quiet_until { is_extra = false }
-      due = line.day
-        + if is_extra { @policy.extra_inspection_days } else { @policy.inspection_days }
+      due = @end_of(
+        line.day,
+        if is_extra { @policy.extra_inspection_days } else { @policy.inspection_days },
+      )
     }
   }
 
@@ -169,6 +190,7 @@ fn Model.schedule(self) -> Schedule {
 }
 
 fn Model.record(edit self, today: Int, event: Event) {
+  @wait_until(today)
   at = @log.size
   if @shut_down(at) is not none and event is :tested(kind, :passed) and kind is not :initial {
     @findings.push(Finding { date: day(today), lapse: :test_while_shut_down(kind) })
@@ -204,7 +226,8 @@ fn Model.record(edit self, today: Int, event: Event) {
     }
 
     if is_over and owed is some(:follow_up_test(missed, _, _)) {
-      is_old = job.initials.all(initial => today - @log[initial].day > @policy.follow_up_days)
+      is_old =
+        job.initials.all(initial => today > @end_of(@log[initial].day, @policy.follow_up_days))
       if is_old { @jobs[last].sent_back.push((at, missed)) }
     }
 
@@ -254,11 +277,20 @@ fn Model.grams(self, amount: Amount) -> Grams {
   })
 }
 
-type Wait = day | follow_up | repair | quiet | nearly_a_year | nearly_repeat | replacement
+type Wait =
+  | day
+  | two_days
+  | follow_up
+  | repair
+  | quiet
+  | nearly_a_year
+  | nearly_repeat
+  | replacement
 
 fn Model.days(self, wait: Wait) -> Int {
   match wait {
     :day => 1
+    :two_days => 2
     :follow_up => @policy.follow_up_days
     :repair => @policy.repair_days
     :quiet => @policy.quiet_days
@@ -318,8 +350,10 @@ fn Trial.run(edit self, actions: [Action]) {
     for event in @model.events_of(action) { @record(event) }
 
     // A wait ends on a last day, so it's the next day that shows what runs out.
+    var model = copy @model
     for asked in [@today, @today + 1] {
-      expect @circuit.standing(day(asked)) == @model.standing(asked)
+      model.wait_until(asked)
+      expect @circuit.standing(day(asked)) == model.standing(asked)
     }
   }
 }

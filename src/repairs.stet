@@ -3,6 +3,7 @@ pub module
 
 import time
 import ./events { Outcome, Test }
+import ./idle { IdleDays }
 import ./policy { Policy }
 import ./units { Date, days_after }
 
@@ -15,7 +16,8 @@ pub type Step =
 
 pub data Repair {
   opened: Date,
-  // The last day for the work and its initial test. It can come forward, but is never put off.
+  // The last day for the work and its initial test. It can come forward, but only idle days put it
+  // off.
   deadline: time.Date,
   next: Step,
   // The first initial test after the deadline sets this. No later one gives more time.
@@ -27,6 +29,19 @@ pub fn Repair.due(self) -> time.Date {
   match @next {
     :work | :initial_test => @deadline
     :follow_up_test(due, _, _) => due
+  }
+}
+
+internal fn Repair.postponed(self, idle: IdleDays) -> Repair {
+  Repair {
+    opened: @opened,
+    deadline: idle.move(@deadline),
+    next: match @next {
+      :work | :initial_test => @next
+      :follow_up_test(due, tested, recharge_by) =>
+        :follow_up_test(idle.move(due), tested, idle.move(recharge_by))
+    },
+    last_follow_up: @last_follow_up.map(last => idle.move(last)),
   }
 }
 
