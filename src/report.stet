@@ -49,6 +49,10 @@ pub fn describe(name: Str, standing: Standing, today: time.Date) -> Text {
   }
 
   if standing.ban != :retired {
+    if standing.shut_down is some(since) {
+      text += row("Shut down", "since {since}, so the dates below assume a recharge today")
+    }
+
     text += row(
       "Owed",
       if standing.repair is some(repair) { owed(repair, today) } else { "no repair or test" },

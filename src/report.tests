@@ -67,6 +67,8 @@ test "any standing has one verdict on refills, and all its lapses" (
   expect text.contains("allowed") == (standing.ban is none)
   expect text.count("  Lapse ") == standing.findings.size
   expect text.contains("  Owed ") == (standing.ban is not some(:retired))
+  expect text.contains("  Shut down ")
+    == (standing.shut_down is not none and standing.ban is not some(:retired))
   if standing.repair is not none { expect not text.contains("no repair or test") }
 }
 
