@@ -1,6 +1,8 @@
 // One cooling circuit: record its log an entry at a time, and ask for its standing.
 pub module
 
+part proofs/circuits
+
 import time
 import ./events { Event, Outcome, Test }
 import ./gas
@@ -84,6 +86,17 @@ pub type Circuit {
       and (repair.next is not :follow_up_test(_, _, _) or repair.due() == last)
   }
   claim if @shut_down is some(since) { since <= @latest }
+  // No date is further ahead than its period, so there's always room in the calendar to move it.
+  claim if @repair is some(repair) {
+    time.days_between(@latest, repair.deadline) <= @policy.repair_days
+  }
+  claim if @repair?.next is some(:follow_up_test(due, _, recharge_by)) {
+    due <= recharge_by and time.days_between(@latest, recharge_by) <= @policy.follow_up_days
+  }
+  claim time.days_between(@latest, @schedule.due) <= @policy.inspection_days
+  claim if @schedule.regime is :extra_after_repair(end) {
+    time.days_between(@latest, end) <= @policy.quiet_days
+  }
   claim @gas.held <= @capacity
   claim @unrepaired_grams <= max_grams_in_year
   claim every day: Date {
@@ -195,6 +208,10 @@ pub fn Circuit.record(edit self, date: Date, event: Event) fails Problem {
     (@repair is not none) == (leaked > 0 and @leaks_over_limit(date))
   }
 
+  // The rules below go by the dates of that day's standing, which idle days may have moved.
+  spec standing_repair = (old self).repair_on(date)
+  spec standing_schedule = (old self).schedule_on(date)
+
   // A new repair has the firm's deadline.
   claim if old @repair is none and @repair is some(repair) {
     repair.opened == date and time.days_between(date, repair.deadline) == @policy.repair_days
@@ -203,7 +220,7 @@ pub fn Circuit.record(edit self, date: Date, event: Event) fails Problem {
   // A top-up over the limit, too long after the initial test, sends an open repair back to the
   // work, by the earlier of its two dates. Nothing else moves its deadline, and other gas changes
   // nothing.
-  claim if succeeds and old @repair is some(open) and @repair is some(repair) {
+  claim if succeeds and standing_repair is some(open) and @repair is some(repair) {
     if leaked > 0
         and @leaks_over_limit(date)
         and open.next is :follow_up_test(missed, _, recharge_by)
@@ -218,11 +235,18 @@ pub fn Circuit.record(edit self, date: Date, event: Event) fails Problem {
     }
   }
 
+  // These entries move no date themselves.
+  claim if succeeds
+      and (event is :recovered(_) | :written_off(_) | :shut_down | :retired
+        or (event is :added(_) and leaked == 0)) {
+    @repair == standing_repair and @schedule == standing_schedule
+  }
+
   // The only way to close a repair is the work, then the initial test, then the follow-up test on a
   // running circuit. Only work, a failed test or a top-up opens one.
   spec is_running = old @shut_down is none
-  spec before = (old @repair)?.next
-  spec last_follow_up = (old @repair)?.last_follow_up
+  spec before = standing_repair?.next
+  spec last_follow_up = standing_repair?.last_follow_up
 
   claim if succeeds {
     after = @repair?.next
@@ -260,7 +284,7 @@ pub fn Circuit.record(edit self, date: Date, event: Event) fails Problem {
   }
 
   // Extra inspections start exactly when a top-up takes the rate over the limit.
-  spec regime = old @schedule.regime
+  spec regime = standing_schedule.regime
 
   claim if succeeds and regime is :normal {
     (@schedule.regime is not :normal) == (leaked > 0 and @leaks_over_limit(date))
@@ -276,7 +300,7 @@ pub fn Circuit.record(edit self, date: Date, event: Event) fails Problem {
         and event is :tested(:inspection, :passed))
   }
 
-  claim if @schedule.regime is :extra_after_repair(end) {
+  claim if succeeds and @schedule.regime is :extra_after_repair(end) {
     @schedule.regime == regime
       or (regime is :extra_during_repair and time.days_between(date, end) == @policy.quiet_days)
   }
@@ -297,14 +321,14 @@ pub fn Circuit.record(edit self, date: Date, event: Event) fails Problem {
   claim if succeeds and not is_inspection {
     if leaked > 0 and @leaks_over_limit(date) {
       time.days_between(date, @schedule.due)
-        == min(time.days_between(date, old @schedule.due), @policy.extra_inspection_days)
+        == min(time.days_between(date, standing_schedule.due), @policy.extra_inspection_days)
     } else {
-      @schedule.due == old @schedule.due
+      @schedule.due == standing_schedule.due
     }
   }
 
   // Nothing but an inspection puts off the next one.
-  claim is_inspection or @schedule.due <= old @schedule.due
+  claim if succeeds { is_inspection or @schedule.due <= standing_schedule.due }
 
   // Going over the limit counts as one leak, however many refills follow under that repair.
   claim if succeeds and @history.deadline is none {
@@ -343,6 +367,7 @@ pub fn Circuit.record(edit self, date: Date, event: Event) fails Problem {
 
   @check(date, event)
   @pass_days(date)
+  prove @repair == standing_repair and @schedule == standing_schedule
   match event {
     :added(grams) => @add_gas(date, grams)
     :recovered(grams) => @gas.recover(grams)
@@ -379,7 +404,7 @@ spec fn Circuit.lapse_in(self, date: Date, event: Event) -> Lapse? {
 // Of the reasons to refuse a refill that apply, this is the one that's hardest to put right.
 spec fn Circuit.refusal(self, date: Date) -> Ban? {
   replacement_is_overdue = @history.deadline is some(deadline) and date > deadline
-  repair_is_overdue = @repair is some(repair) and is_overdue(repair, date)
+  repair_is_overdue = @repair_on(date) is some(repair) and is_overdue(repair, date)
   match (@is_retired, replacement_is_overdue, repair_is_overdue) {
     (true, _, _) => :retired
     (false, true, _) => :replacement_overdue
@@ -389,7 +414,7 @@ spec fn Circuit.refusal(self, date: Date) -> Ban? {
 }
 
 // The comparison is exact, with no rounding. A Percent's units are hundredths of a percent.
-spec fn Circuit.leaks_over_limit(self, date: Date) -> Bool {
+internal spec fn Circuit.leaks_over_limit(self, date: Date) -> Bool {
   min(@gas.year_total(date), @unrepaired_grams) * 10_000
     > @policy.leak_limit_percent.units * @capacity
 }
@@ -426,17 +451,63 @@ fn Circuit.idle_days(self, today: Date) -> IdleDays? {
   if first < today and not @is_retired { IdleDays { first, until: today } } else { none }
 }
 
+// Whether a stored `date` has become `moved` by `today`.
+spec fn Circuit.moves(self, date: time.Date, moved: time.Date, today: Date) -> Bool {
+  not_idle = if @shut_down == @latest { 1 } else { 0 }
+  is_stopped =
+    @shut_down is not none and not @is_retired and time.days_between(@latest, date) >= not_idle
+  time.days_between(date, moved)
+    == if is_stopped { max(time.days_between(@latest, today) - not_idle, 0) } else { 0 }
+}
+
 fn Circuit.repair_on(self, today: Date) -> Repair? {
+  claim never panics
+  claim (result is none) == (@repair is none)
+  claim if @repair is some(before) and result is some(after) {
+    after.opened == before.opened
+      and @moves(before.deadline, after.deadline, today)
+      and if before.next is :follow_up_test(due, tested, recharge_by) {
+        after.next is :follow_up_test(new_due, new_tested, new_recharge_by)
+          and @moves(due, new_due, today)
+          and new_tested == tested
+          and @moves(recharge_by, new_recharge_by, today)
+      } else {
+        after.next == before.next
+      }
+      and if before.last_follow_up is some(last) {
+        after.last_follow_up is some(new_last) and @moves(last, new_last, today)
+      } else {
+        after.last_follow_up is none
+      }
+  }
+
   idle = @idle_days(today) else return @repair
   @repair?.postponed(idle)
 }
 
 fn Circuit.schedule_on(self, today: Date) -> Schedule {
+  claim never panics
+  claim @moves(@schedule.due, result.due, today)
+  claim if @schedule.regime is :extra_after_repair(end) {
+    result.regime is :extra_after_repair(new_end) and @moves(end, new_end, today)
+  } else {
+    result.regime == @schedule.regime
+  }
+
   idle = @idle_days(today) else return @schedule
   @schedule.postponed(idle)
 }
 
 fn Circuit.pass_days(edit self, today: Date) {
+  proved require today >= @latest
+
+  claim identical(self, Circuit {
+    ..old self,
+    latest: today,
+    repair: (old self).repair_on(today),
+    schedule: (old self).schedule_on(today),
+  })
+
   (repair, schedule) = (@repair_on(today), @schedule_on(today))
   @repair = repair
   @schedule = schedule
@@ -445,6 +516,8 @@ fn Circuit.pass_days(edit self, today: Date) {
 
 fn Circuit.add_gas(edit self, date: Date, grams: Grams) {
   proved require date == @latest and @gas.year_total(date) + grams <= max_grams_in_year
+
+  claim never panics
 
   @shut_down = none
   ban = @ban(date)
@@ -467,6 +540,8 @@ fn Circuit.add_gas(edit self, date: Date, grams: Grams) {
 }
 
 fn Circuit.record_work(edit self, date: Date) {
+  proved require date == @latest
+
   @repair = repairs.after_work(@repair, @policy, date)
   @schedule.follow_repair(@policy, date, is_open: true)
 }
@@ -524,10 +599,15 @@ pub fn Circuit.standing(self, today: Date) -> Standing fails Problem {
       and result.limit == @policy.leak_limit_percent
       and result.held == @gas.held
       and result.shut_down == @shut_down
-      and result.repair == @repair
-      and result.schedule == @schedule
+      and result.repair == @repair_on(today)
+      and result.schedule == @schedule_on(today)
       and result.findings == @findings
       and result.ban == @refusal(today)
+  }
+
+  // Only idle days since the latest entry move a date. proved.stet says how far each one does.
+  claim if succeeds and (@shut_down is none or today == @latest) {
+    result.repair == @repair and result.schedule == @schedule
   }
 
   // A refill is allowed exactly when the circuit is in service and nothing is overdue.
@@ -535,7 +615,7 @@ pub fn Circuit.standing(self, today: Date) -> Standing fails Problem {
     (result.ban is none)
       == not (@is_retired
         or (@history.deadline is some(deadline) and today > deadline)
-        or (@repair is some(repair) and is_overdue(repair, today)))
+        or (result.repair is some(repair) and is_overdue(repair, today)))
   }
 
   claim if succeeds and @history.deadline is some(deadline) {

@@ -7,7 +7,8 @@ import ./policy { Policy }
 import ./units { Date, Grams }
 
 // Servicing a circuit never makes it look like a leaker, however long its gas is out. Once the gas
-// is back, no part of any standing shows that it happened.
+// is back, no part of any standing shows that it happened, except that putting it back ends a
+// shutdown.
 pub fn servicing_costs_nothing(
   untouched: Circuit,
   grams: Grams,
@@ -19,8 +20,12 @@ pub fn servicing_costs_nothing(
 
   var serviced = copy untouched
   serviced.record(out, :recovered(grams))
+  spec emptied = serviced
   serviced.record(back, :added(grams))
-  serviced.standing(later) == untouched.standing(later)
+  if untouched.shut_down is none { return serviced.standing(later) == untouched.standing(later) }
+
+  proof circuits.idle_days_add_up(untouched, emptied, back)
+  serviced.standing(back) == Standing { ..untouched.standing(back), shut_down: none }
 }
 
 // Writing gas off hides no leakage, lifts no refusal and is no lapse. Only the gas that's waiting
@@ -36,6 +41,7 @@ pub fn writing_off_changes_nothing_else(
   var circuit = copy untouched
   circuit.record(date, :written_off(grams))
   after = circuit.standing(later)
+  proof circuits.idle_days_add_up(untouched, circuit, later)
   untouched.standing(later) == Standing { ..after, held: after.held + grams }
 }
 
@@ -49,12 +55,13 @@ pub fn refilling_lifts_no_ban(untouched: Circuit, grams: Grams, date: Date, late
   untouched.standing(later).ban is none or refilled.standing(later).ban is not none
 }
 
-// Nor does a top-up put off the step that's owed, or either of a repair's final dates.
+// Nor does a top-up put off the step that's owed, or either of a repair's final dates, even if it
+// ends a shutdown.
 pub fn refilling_extends_no_repair(untouched: Circuit, grams: Grams, date: Date) -> Bool
     fails circuits.Problem {
   claim if succeeds { result }
 
-  before = untouched.repair else return true
+  before = untouched.standing(date).repair else return true
   var refilled = copy untouched
   refilled.record(date, :added(grams))
   refilled.repair is some(after)
@@ -63,8 +70,49 @@ pub fn refilling_extends_no_repair(untouched: Circuit, grams: Grams, date: Date)
     and after.last_follow_up == before.last_follow_up
 }
 
+// Counts the days on which a circuit had gas in it, from its entries alone. `days` are those before
+// `latest`. With no shutdown, that's every day.
+data Tally { latest: Date, is_empty: Bool, had_gas_on_latest: Bool, days: Int = 0 }
+
+fn Tally.new(circuit: Circuit) -> Tally {
+  Tally {
+    latest: circuit.latest,
+    is_empty: circuit.shut_down is not none,
+    had_gas_on_latest: circuit.shut_down is none or circuit.shut_down == circuit.latest,
+  }
+}
+
+fn Tally.days_before(self, today: Date) -> Int {
+  if today == @latest { return @days }
+
+  days_between = if @is_empty { 0 } else { time.days_between(@latest, today) - 1 }
+  @days + days_between + if @had_gas_on_latest { 1 } else { 0 }
+}
+
+fn Tally.record(edit self, date: Date, event: Event) {
+  @days = @days_before(date)
+  if date != @latest { @had_gas_on_latest = not @is_empty }
+  @latest = date
+  if event is :shut_down { @is_empty = true }
+  if event is :added(_) {
+    @is_empty = false
+    @had_gas_on_latest = true
+  }
+}
+
+spec fn Tally.follows(self, circuit: Circuit) -> Bool {
+  @latest == circuit.latest
+    and @is_empty == (circuit.shut_down is not none)
+    and @had_gas_on_latest == (circuit.shut_down is none or circuit.shut_down == circuit.latest)
+}
+
+// Either `date` has passed, or the tally will be at most `limit` when it comes.
+spec fn Tally.comes_by(self, date: time.Date, limit: Int) -> Bool {
+  date < @latest or @days + time.days_between(@latest, date) <= limit
+}
+
 // In a circuit's whole life, no repair closes if a refill left the circuit over its limit more than
-// `follow_up_days` after the latest initial test.
+// `follow_up_days` with gas in it after the latest initial test.
 pub fn old_work_closes_nothing(
   policy: Policy,
   capacity: Grams,
@@ -73,24 +121,46 @@ pub fn old_work_closes_nothing(
 ) -> Bool fails circuits.Problem {
   claim if succeeds { result }
 
-  var circuit = Circuit(policy, capacity, since), latest_test = since, has_new_leak = false
+  var circuit = Circuit(policy, capacity, since), tally = Tally(circuit)
+  var latest_test = 0, has_new_leak = false
   for (date, event) in log {
-    invariant circuit.policy == policy and latest_test <= circuit.latest
+    invariant circuit.policy == policy and tally.follows(circuit)
     invariant if circuit.repair?.next is some(:follow_up_test(_, _, recharge_by)) {
-      time.days_between(latest_test, recharge_by) <= policy.follow_up_days and not has_new_leak
+      tally.comes_by(recharge_by, latest_test + policy.follow_up_days) and not has_new_leak
     }
 
     before = circuit.standing(date)
     circuit.record(date, event)
+    tally.record(date, event)
     after = circuit.standing(date)
+    prove if before.repair?.next is some(:follow_up_test(_, _, recharge_by)) {
+      tally.comes_by(recharge_by, latest_test + policy.follow_up_days) and not has_new_leak
+    }
+
+    prove if after.leaked_in_year > before.leaked_in_year {
+      event is :added(grams) and grams > before.held
+    }
+
+    prove if after.unrepaired_rate > after.limit { circuit.leaks_over_limit(date) }
+    prove if event is not :tested(:initial, :passed)
+        and after.repair?.next is some(:follow_up_test(_, _, _)) {
+      after.repair?.next == before.repair?.next
+    }
+
+    prove if after.leaked_in_year > before.leaked_in_year
+        and after.unrepaired_rate > after.limit
+        and after.repair?.next is some(:follow_up_test(_, _, recharge_by)) {
+      date <= recharge_by
+    }
+
     if has_new_leak and before.repair is not none and after.repair is none { return false }
 
     if event is :tested(:initial, :passed) {
-      latest_test = date
+      latest_test = tally.days
       has_new_leak = false
     } else if after.leaked_in_year > before.leaked_in_year
         and after.unrepaired_rate > after.limit
-        and time.days_between(latest_test, date) > policy.follow_up_days {
+        and tally.days - latest_test > policy.follow_up_days {
       has_new_leak = true
     }
   }
@@ -99,26 +169,28 @@ pub fn old_work_closes_nothing(
 }
 
 // Once an initial test has passed after a repair's deadline, no series of entries gets a refill
-// allowed more than `follow_up_days` later, unless it closes the repair.
+// allowed more than `follow_up_days` with gas in it later, unless it closes the repair.
 pub fn late_repair_runs_out(start: Circuit, tested: Date, log: [(Date, Event)], today: Date) -> Bool
     fails circuits.Problem {
   claim if succeeds { result }
 
-  late = start.repair else return true
+  late = start.standing(tested).repair else return true
   if late.next is not :initial_test or tested <= late.deadline { return true }
 
   var circuit = copy start
   circuit.record(tested, :tested(:initial, :passed))
+  var tally = Tally(circuit)
   for (date, event) in log {
+    invariant tally.follows(circuit)
     invariant circuit.repair?.last_follow_up is some(last)
-      and time.days_between(tested, last) <= start.policy.follow_up_days
+      and tally.comes_by(last, start.policy.follow_up_days)
 
     circuit.record(date, event)
+    tally.record(date, event)
     if circuit.repair is none { return true }
   }
 
-  time.days_between(tested, today) <= start.policy.follow_up_days
-    or circuit.standing(today).ban is not none
+  circuit.standing(today).ban is not none or tally.days_before(today) <= start.policy.follow_up_days
 }
 
 // No technician sees a rate over the limit with no repair owed, or with normal inspections.
