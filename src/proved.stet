@@ -233,3 +233,197 @@ pub fn passing_starts_nothing(untouched: Circuit, kind: Test, date: Date) -> Boo
   (untouched.repair is not none or tested.repair is none)
     and (untouched.schedule.regime is not :normal or tested.schedule.regime is :normal)
 }
+
+// From one day's standing to the next, a date moves by a day exactly when that day was idle and the
+// date wasn't before it. Nothing else in a repair or a schedule changes.
+pub fn idle_day_moves_each_date(circuit: Circuit, day: Date, next_day: Date) -> Bool
+    fails circuits.Problem {
+  claim if succeeds { result }
+
+  if time.days_between(day, next_day) != 1 { return true }
+
+  (before, after) = (circuit.standing(day), circuit.standing(next_day))
+  is_idle = not circuit.is_retired
+    and circuit.shut_down is some(since)
+    and time.days_between(since, day) > 0
+  if not is_idle {
+    return after.repair == before.repair and after.schedule == before.schedule
+  }
+
+  if not moves_on(day, before.schedule.due, after.schedule.due) { return false }
+  if before.schedule.regime is :extra_after_repair(end) {
+    :extra_after_repair(new_end) = after.schedule.regime else return false
+    if not moves_on(day, end, new_end) { return false }
+  } else if after.schedule.regime != before.schedule.regime {
+    return false
+  }
+
+  repair = before.repair else return after.repair is none
+  moved = after.repair else return false
+  last_follow_up_moves = match (repair.last_follow_up, moved.last_follow_up) {
+    (some(last), some(new_last)) => moves_on(day, last, new_last)
+    else => moved.last_follow_up == repair.last_follow_up
+  }
+
+  step_moves = match (repair.next, moved.next) {
+    (:follow_up_test(due, tested, recharge), :follow_up_test(new_due, new_tested, new_recharge)) =>
+      moves_on(day, due, new_due) and new_tested == tested and moves_on(day, recharge, new_recharge)
+    else => moved.next == repair.next
+  }
+
+  moved.opened == repair.opened
+    and moves_on(day, repair.deadline, moved.deadline)
+    and last_follow_up_moves
+    and step_moves
+}
+
+fn moves_on(idle_day: Date, date: time.Date, moved: time.Date) -> Bool {
+  time.days_between(date, moved) == if time.days_between(idle_day, date) < 0 { 0 } else { 1 }
+}
+
+// Shutting down lifts no refusal, however long it lasts, and is never the reason for one.
+pub fn shutting_down_lifts_no_ban(untouched: Circuit, date: Date, later: Date) -> Bool
+    fails circuits.Problem {
+  claim if succeeds { result }
+
+  var emptied = copy untouched
+  emptied.record(date, :shut_down)
+  if emptied.standing(later).ban is none {
+    untouched.standing(date).ban is none
+  } else {
+    untouched.standing(later).ban is not none
+  }
+}
+
+// Nor is a refusal lifted by standing empty, if it began during the shutdown.
+pub fn waiting_lifts_no_ban(circuit: Circuit, today: Date, later: Date) -> Bool
+    fails circuits.Problem {
+  claim if succeeds { result }
+
+  time.days_between(today, later) < 0
+    or circuit.standing(today).ban is none
+    or circuit.standing(later).ban is not none
+}
+
+// Whatever is logged for an empty circuit, its repair stays open and its extra inspections go on.
+pub fn nothing_ends_while_shut_down(
+  untouched: Circuit,
+  date: Date,
+  event: Event,
+  later: Date,
+) -> Bool fails circuits.Problem {
+  claim if succeeds { result }
+
+  if untouched.shut_down is none { return true }
+
+  var circuit = copy untouched
+  circuit.record(date, event)
+  after = circuit.standing(later)
+  (untouched.repair is none or after.repair is not none)
+    and (untouched.schedule.regime is :normal or after.schedule.regime is not :normal)
+}
+
+// However often a circuit is shut down and recharged, it gets no more days with gas in it than
+// `repair_days` before its repair's deadline has passed.
+pub fn shutdowns_buy_no_repair_days(
+  start: Circuit,
+  opened: Date,
+  cause: Event,
+  log: [(Date, Event)],
+  today: Date,
+) -> Bool fails circuits.Problem {
+  claim if succeeds { result }
+
+  if start.repair is not none { return true }
+
+  var circuit = copy start
+  circuit.record(opened, cause)
+  if circuit.repair is none { return true }
+
+  var tally = Tally(circuit)
+  for (date, event) in log {
+    invariant tally.follows(circuit)
+    invariant circuit.repair is some(repair)
+      and tally.comes_by(repair.deadline, start.policy.repair_days)
+
+    circuit.record(date, event)
+    tally.record(date, event)
+    if circuit.repair is none { return true }
+  }
+
+  circuit.standing(today).repair is some(repair)
+    and (time.days_between(today, repair.deadline) < 0
+      or tally.days_before(today) <= start.policy.repair_days)
+}
+
+// Nor does it get more than it had left before its follow-up test is overdue, while that's owed.
+pub fn shutdowns_buy_no_follow_up_days(start: Circuit, log: [(Date, Event)], today: Date) -> Bool
+    fails circuits.Problem {
+  claim if succeeds { result }
+
+  some(:follow_up_test(first_due, _, _)) = start.repair?.next else return true
+  days_left = time.days_between(start.latest, first_due)
+  var circuit = copy start, tally = Tally(start)
+  for (date, event) in log {
+    invariant tally.follows(circuit)
+    invariant circuit.repair?.next is some(:follow_up_test(due, _, _))
+      and tally.comes_by(due, days_left)
+
+    circuit.record(date, event)
+    tally.record(date, event)
+    if circuit.repair?.next is not some(:follow_up_test(_, _, _)) { return true }
+  }
+
+  circuit.standing(today).repair is some(repair)
+    and (time.days_between(today, repair.due()) < 0 or tally.days_before(today) <= days_left)
+}
+
+// Nor before its inspection is overdue, until it's inspected with gas in it.
+pub fn shutdowns_buy_no_inspection_days(start: Circuit, log: [(Date, Event)], today: Date) -> Bool
+    fails circuits.Problem {
+  claim if succeeds { result }
+
+  days_left = time.days_between(start.latest, start.schedule.due)
+  var circuit = copy start, tally = Tally(start)
+  for (date, event) in log {
+    invariant tally.follows(circuit) and tally.comes_by(circuit.schedule.due, days_left)
+
+    if event is :tested(:inspection, _) and not tally.is_empty { return true }
+    circuit.record(date, event)
+    tally.record(date, event)
+  }
+
+  time.days_between(today, circuit.standing(today).schedule.due) < 0
+    or tally.days_before(today) <= days_left
+}
+
+// In a circuit's whole life, extra inspections never end until it has had `quiet_days` with gas in
+// it since its last repair closed.
+pub fn idle_days_are_never_quiet(
+  policy: Policy,
+  capacity: Grams,
+  since: Date,
+  log: [(Date, Event)],
+) -> Bool fails circuits.Problem {
+  claim if succeeds { result }
+
+  var circuit = Circuit(policy, capacity, since), tally = Tally(circuit), closed = 0
+  for (date, event) in log {
+    invariant circuit.policy == policy and tally.follows(circuit)
+    invariant if not circuit.is_retired and circuit.schedule.regime is :extra_after_repair(end) {
+      tally.days - closed + max(time.days_between(tally.latest, end), 0) >= policy.quiet_days
+    }
+
+    (was_open, was_extra) = (circuit.repair is not none, circuit.schedule.regime is not :normal)
+    circuit.record(date, event)
+    tally.record(date, event)
+    if was_open and circuit.repair is none { closed = tally.days }
+    if was_extra
+        and circuit.schedule.regime is :normal
+        and tally.days - closed < policy.quiet_days {
+      return false
+    }
+  }
+
+  true
+}
