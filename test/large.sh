@@ -55,3 +55,15 @@ write_log 'for (n = 0; n < 125000; n++) {
   print at "recovered,5\n" at "written_off,5\n , \n,,,,,,"
 }'
 expect_lines 6500-01-01 1 'follow-up test, OVERDUE, was due 2000-01-23 (opened 2000-01-01)'
+
+# One repair that's worked on in each of 200,000 shutdowns, with one day of gas between them. Only
+# those days use up its time.
+write_firm 1 3
+write_log 'for (n = 0; n < 200000; n++) {
+  at = date(n * 10) ",c0,"
+  print at "added,1\n" at "shut_down,"
+  at = date(n * 10 + 5) ",c0,"
+  print at "repaired,\n" at "initial_passed,\n" at "follow_up_passed,"
+}'
+expect_lines 8000-01-01 200000 "follow-up test didn't count, as the circuit was shut down"
+expect_lines 8000-01-01 1 'follow-up test, OVERDUE, was due 2001-04-01 (opened 2000-01-06)'
