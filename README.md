@@ -39,7 +39,7 @@ Without options, it reports on every circuit as of today. It exits with 0 after 
 - `added` and `recovered`, with whole grams. Don't log a new circuit's first charge, which would count as leakage.
 - `written_off`, with whole grams, for recovered gas that the circuit doesn't need back
 - `repaired`, `initial_passed`, `initial_failed`, `follow_up_passed` and `follow_up_failed`
-- `inspection_passed`, `inspection_failed` and `retired`
+- `inspection_passed`, `inspection_failed`, `shut_down` and `retired`
 
 **To log an overcharge** that you take out, recover it and then write it off. Otherwise it waits to be put back, and hides that much later leakage.
 
@@ -51,12 +51,25 @@ date,circuit,event,grams
 
 **Gas that's added in place of written-off gas counts as leakage.** So don't write off gas that the circuit needs back, even if you discard it and recharge from another cylinder. Leakage that's already counted stays, including an overcharge that was logged as `added`.
 
+**To log a shutdown,** when you empty a circuit to wait for a part or for the season, log its recovery as usual, and then `shut_down`. The next `added` ends the shutdown, even if it only puts the same gas back.
+
+```text
+date,circuit,event,grams
+2026-03-10,roof-chiller,recovered,38000
+2026-03-10,roof-chiller,shut_down,
+2026-07-01,roof-chiller,added,40000
+```
+
+Each whole day in between is idle, and moves the repair's dates, the next inspection and the end of the quiet period a day later, unless they've already passed. Until the recharge, the report shows them as if it were made today. The leak rate, `repeat_days` and a replacement's deadline keep to the calendar. Work and initial tests count during a shutdown, and so does any test that fails. A follow-up test or an inspection that passes doesn't, and is a lapse.
+
+**Don't log `shut_down` for a circuit that's only switched off.** It still holds gas, so it can still leak while its deadlines are put off. The log can't show that a circuit is really empty, so the program takes its word.
+
 **The yearly rate** is the leakage of the last 365 days over the capacity. Leakage is the gas that's added beyond what was recovered from that circuit and not written off. Once the repair for a high rate closes, only later leakage is held against the limit. A refill is refused while a repair's next step or a replacement is overdue, and after retirement. [NOTES.md](NOTES.md) has the finer rules.
 
 ## Use the library
 The library reads no files and no clock. `fleet.survey(firm, entries, today)` gives every circuit's standing, and `logbook.parse` reads the entries from CSV. Another Stet project adds it with `stet add THIS-FOLDER/src firm/fleet`, and then writes `import firm/fleet` or `import firm/fleet/logbook`.
 
-The events that it takes, such as `:added(500)` and `:written_off(500)`, are in src/events.stet. To follow one circuit, from a module in src/:
+The events that it takes, such as `:added(500)`, `:written_off(500)` and `:shut_down`, are in src/events.stet. A standing's `shut_down` is the day on which the circuit was emptied, or none if it's running. Read dates from a standing, since a `Circuit`'s own `repair` and `schedule` are as of its latest entry. To follow one circuit, from a module in src/:
 
 ```stet
 import ./circuits { Circuit }
@@ -72,19 +85,22 @@ fn may_refill_after_service(policy: Policy, serviced: Date, today: Date) -> Bool
 ```
 
 ## What's proved
-**One circuit.** These hold for every policy and every series of entries that a `Circuit` accepts. The claims are in src/circuits.stet and src/proved.stet.
+**One circuit.** These hold for every policy and every series of entries that a `Circuit` accepts. The claims are in src/circuits.stet and src/proved.stet. They go by the dates as idle days have moved them.
 - A new circuit is in service and on normal inspections, with no leakage, repair, lapse or replacement deadline.
-- Gas that's recovered and put back is never leakage, and once it's back, no part of a standing shows that servicing. Every other gram that's added is leakage, for exactly 365 days, and the rate is that share of the capacity, rounded up to a hundredth of a percent.
+- Gas that's recovered and put back is never leakage, and once it's back, no part of a standing shows that servicing, except that putting it back ends a shutdown. Every other gram that's added is leakage, for exactly 365 days, and the rate is that share of the capacity, rounded up to a hundredth of a percent.
 - Writing gas off lowers the gas that's waiting to go back by that much, and changes no other part of a standing. More than is waiting is rejected.
 - A top-up opens a repair exactly when none is open and it takes the rate over the limit. Otherwise only work or a failed test or inspection opens one. A standing never shows the rate since repair over the limit with no repair open, or with normal inspections.
 - A repair closes only after the work, a passed initial test and a passed follow-up test, in that order. A failed test sends it back to the work.
-- A top-up sends a repair back to the work exactly when it has some leakage, leaves the rate since repair over the limit, and comes more than `follow_up_days` after the initial test whose follow-up is owed. So in no log does work that old close the repair.
-- A repair's deadline for the work and its initial test moves only then, and only to a missed follow-up date that's earlier. A refill puts off none of a repair's dates, and never lifts a refusal.
-- Each initial test that counts gives the follow-up test `follow_up_days`, up to and including the first one after the deadline. That date then never moves, and once it has passed, no series of entries gets a refill allowed until the repair closes.
+- A top-up sends a repair back to the work exactly when it has some leakage, leaves the rate since repair over the limit, and comes more than `follow_up_days` after the initial test whose follow-up is owed, not counting idle days. So in no log does work that old close the repair.
+- Apart from idle days, a repair's deadline for the work and its initial test moves only then, and only to a missed follow-up date that's earlier. A refill puts off none of a repair's dates, and never lifts a refusal, even if it ends a shutdown.
+- Each initial test that counts gives the follow-up test `follow_up_days`, up to and including the first one after the deadline. Only idle days then move that date, and once it has passed, no series of entries gets a refill allowed until the repair closes.
 - A refill is allowed exactly when the circuit isn't retired, and neither a repair's next step nor a replacement is overdue.
-- Extra inspections start exactly when a top-up takes the rate over the limit. They end only when one passes, a whole quiet period after the last repair closed. Each inspection sets the next by the policy's interval, and nothing else puts it off.
+- Extra inspections start exactly when a top-up takes the rate over the limit. They end only when one passes, a whole quiet period after the last repair closed. Each inspection of a running circuit sets the next by the policy's interval, and only idle days put it off otherwise.
 - A replacement's deadline is set exactly when a top-up takes the yearly rate over `chronic_percent`, or makes `replace_after_leaks` leaks in `repeat_days`. It's `replacement_days` after that top-up, and never moves. Until then, a plan is advised exactly while there are at least `plan_after_leaks` leaks in the last `repeat_days`.
-- The lapses are exactly the refills that were made while refused, and the verification tests that passed out of turn.
+- A shutdown lasts from `shut_down` until any gas is added, and a second `shut_down` before then is rejected. Until the circuit is retired, each idle day moves these by exactly a day, unless they're before it: the repair's deadline, its follow-up date and last follow-up date, the last day for a top-up that calls for no new work, the next inspection and the end of the quiet period.
+- However often a circuit is shut down, it gets no more days with gas in it before its repair's deadline, the follow-up test that's owed or its next inspection has passed. Shutting down and standing empty never lift a refusal, or cause one.
+- While a circuit is shut down, no repair closes and its extra inspections don't end. A quiet period has at least `quiet_days` with gas in the circuit.
+- The lapses are exactly the refills that were made while refused, the follow-up tests and inspections that passed during a shutdown, and the other verification tests that passed out of turn.
 - An entry that's rejected changes nothing.
 
 **A firm's log.** These hold of `fleet.survey`, for every firm, log and day. The claims are in src/fleet.stet and src/proofs/fleet_harms.stet.
@@ -107,6 +123,6 @@ The proofs assume that Stet's libraries do what they say.
 - The report's other lines are tested by examples. Their dates, and which are marked overdue, are tested on generated standings too.
 - A script runs logs of a million entries. Measured by hand, they take 1 to 10 seconds and up to 200 MB.
 
-In case a claim misstates a rule, whole standings are also compared with a slow model, on generated logs, policies and capacities, through to retirement.
+In case a claim misstates a rule, whole standings are also compared with a slow model, on generated logs, policies and capacities, with and without shutdowns, through to retirement.
 
 The ranges of numbers and dates are checked at run time, as they're read.
