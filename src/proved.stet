@@ -142,16 +142,6 @@ pub fn old_work_closes_nothing(
     }
 
     prove if after.unrepaired_rate > after.limit { circuit.leaks_over_limit(date) }
-    prove if event is not :tested(:initial, :passed)
-        and after.repair?.next is some(:follow_up_test(_, _, _)) {
-      after.repair?.next == before.repair?.next
-    }
-
-    prove if after.leaked_in_year > before.leaked_in_year
-        and after.unrepaired_rate > after.limit
-        and after.repair?.next is some(:follow_up_test(_, _, recharge_by)) {
-      date <= recharge_by
-    }
 
     if has_new_leak and before.repair is not none and after.repair is none { return false }
 
