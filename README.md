@@ -98,7 +98,7 @@ fn may_refill_after_service(policy: Policy, serviced: Date, today: Date) -> Bool
 - Extra inspections start exactly when a top-up takes the rate over the limit. They end only when one passes, a whole quiet period after the last repair closed. Each inspection of a running circuit sets the next by the policy's interval, and only idle days put it off otherwise.
 - A replacement's deadline is set exactly when a top-up takes the yearly rate over `chronic_percent`, or makes `replace_after_leaks` leaks in `repeat_days`. It's `replacement_days` after that top-up, and never moves. Until then, a plan is advised exactly while there are at least `plan_after_leaks` leaks in the last `repeat_days`.
 - A shutdown lasts from `shut_down` until any gas is added, and a second `shut_down` before then is rejected. Until the circuit is retired, each idle day moves these by exactly a day, unless they're before it: the repair's deadline, its follow-up date and last follow-up date, the last day for a top-up that calls for no new work, the next inspection and the end of the quiet period.
-- However often a circuit is shut down, it gets no more days with gas in it before its repair's deadline, the follow-up test that's owed or its next inspection has passed. Shutting down and standing empty never lift a refusal, or cause one.
+- However often a circuit is shut down, it gets no more days with gas in it before its repair's deadline, the follow-up test that's owed or its next inspection has passed. Shutting down never lifts a refusal, however long the circuit then stands empty, and causes none that it wouldn't have met if it had kept running.
 - While a circuit is shut down, no repair closes and its extra inspections don't end. A quiet period has at least `quiet_days` with gas in the circuit.
 - The lapses are exactly the refills that were made while refused, the follow-up tests and inspections that passed during a shutdown, and the other verification tests that passed out of turn.
 - An entry that's rejected changes nothing.
