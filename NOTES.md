@@ -1,7 +1,7 @@
 # Notes
 
 ## Open questions
-None.
+- Should a circuit whose replacement is overdue get a `Top-up` line? The ticket gives one to every circuit in service with no repair open, but "up to 1,000 g may be added today" would break rule 5 there. So the line is left out, and the standing has no amount, whenever that amount would include new gas. It stays if it's 0 g or only the circuit's own recovered gas, as neither is a refill.
 
 ## Rules that must always hold
 1. Gas that I recover and put back into the same circuit never counts as leakage, and every other gram that I add does, including any in place of gas that I wrote off.
@@ -15,6 +15,8 @@ None.
 9. A follow-up test never closes a repair whose latest initial test came more than `follow_up_days` before a refill that left the circuit over its limit, not counting idle days.
 10. A shutdown never gives a circuit more days with gas in it before a repair, test or inspection is overdue, and never lifts a refusal that's already in force.
 11. While a circuit is shut down, no repair closes and its extra inspections never end. No idle day counts toward a quiet period.
+12. Adding the top-up amount that I'm shown, or less, on that day never opens a repair or sets a replacement's deadline.
+13. Adding one gram more always does one or the other, unless the amount shown is the circuit's capacity.
 
 ## Other rules
 - The yearly rate is the leakage of the last 365 days over the circuit's capacity. A top-up is never scaled up to a year.
@@ -40,8 +42,9 @@ None.
 - A shut-down circuit may be retired. Its dates then stop moving. A library caller still sees the shutdown's date, but the report leaves it out.
 - If a refill is refused for several reasons, the one given is retirement, or else an overdue replacement.
 - Whatever is added first replaces what was recovered from that circuit, however long ago and from whichever cylinder. Recovered gas waits until it's put back or written off.
-- Writing gas off lowers the gas that hasn't been put back, and nothing else. It's never a lapse.
+- Writing gas off lowers the gas that hasn't been put back, which the top-up amount includes, and changes nothing else. It's never a lapse.
 - Putting back a circuit's own recovered gas isn't a refill, so it's no lapse while refills are refused.
+- The top-up amount is for one more `added`, after the entries of the day that's asked for. It doesn't allow for later entries in the log, or for the most that a year's additions may come to.
 - The first extra inspection is counted from the day that the rate went over the limit, unless one was due sooner. A verification test isn't an inspection.
 - Any new repair starts the quiet period again. A missed inspection shows as overdue, but doesn't refuse refills or lengthen the quiet period.
 - Advice to plan a replacement lapses as the leaks get older than `repeat_days`.
