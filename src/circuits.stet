@@ -11,7 +11,7 @@ import ./inspections { Schedule }
 import ./policy { Policy }
 import ./repairs { Repair }
 import ./replacement { Outlook }
-import ./units { Date, Grams, Percent, days_after, share_of }
+import ./units { Date, Grams, Percent, days_after, most_within, share_of }
 
 // Far beyond any real log. Past it, a rate could overflow.
 const max_grams_in_year = 100_000_000_000_000
@@ -122,6 +122,10 @@ pub data Standing {
   limit: Percent,
   // Recovered gas that can go back without counting as leakage.
   held: Size,
+  // The most that one more `added` could have on that day, without opening a repair or setting a
+  // replacement's deadline. It includes `held`, and is at most the capacity. It's none if the
+  // circuit is retired or has a repair open, or if adding that much would be a refused refill.
+  top_up: Size?,
   // The day on which it was emptied, if no gas has been added since. The repair and the schedule
   // are then as if it were recharged on the day that was asked for.
   shut_down: Date?,
@@ -587,6 +591,23 @@ spec fn is_overdue(repair: Repair, today: Date) -> Bool {
   if repair.next is :follow_up_test(due, _, _) { today > due } else { today > repair.deadline }
 }
 
+fn Circuit.top_up(self, today: Date, leaked_in_year: Size) -> Size? {
+  proved require time.days_between(@latest, today) >= 0, leaked_in_year == @gas.year_total(today)
+
+  if @is_retired or @repair is not none { return none }
+
+  unrepaired = min(leaked_in_year, @unrepaired_grams)
+  var new_gas = most_within(@capacity, @policy.leak_limit_percent) - unrepaired
+  if @history.deadline is none {
+    new_gas = min(new_gas, most_within(@capacity, @policy.chronic_percent) - leaked_in_year)
+  }
+
+  amount = Size(min(@gas.held + new_gas, @capacity))
+
+  // Nobody is told that new gas may go in while the replacement is overdue.
+  if amount > @gas.held and @ban(today) is not none { none } else { amount }
+}
+
 // Returns the standing on `today`, which can't be before the latest entry.
 pub fn Circuit.standing(self, today: Date) -> Standing fails Problem {
   claim never panics
@@ -640,6 +661,7 @@ pub fn Circuit.standing(self, today: Date) -> Standing fails Problem {
     unrepaired_rate: unrepaired_rate(@capacity, leaked_in_year, @unrepaired_grams),
     limit: @policy.leak_limit_percent,
     held: @gas.held,
+    top_up: @top_up(today, leaked_in_year),
     shut_down: @shut_down,
     repair: @repair_on(today),
     schedule: @schedule_on(today),

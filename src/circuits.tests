@@ -341,3 +341,52 @@ test "the longest periods still fit after the longest shutdown" {
   expect "{standing.schedule.due}" == "9100-12-06"
     and standing.repair?.deadline == standing.schedule.due
 }
+
+test "the top-up amount opens no repair, and a gram more does" {
+  var circuit = after([(0, :added(400)), (1, :recovered(2000))])
+  expect circuit.standing(day(2)).top_up == 2600
+
+  circuit.record(day(2), :added(2600))
+  expect circuit.standing(day(2)).top_up == 0
+
+  circuit.record(day(2), :added(1))
+  expect circuit.repair is not none and circuit.standing(day(2)).top_up is none
+}
+
+test "a retired circuit has no top-up amount, even if all its gas is waiting" {
+  expect after([(0, :recovered(10_000)), (0, :retired)]).standing(day(0)).top_up is none
+}
+
+test "the top-up amount keeps to a chronic rate that's below the leak limit" {
+  var circuit = Circuit.new(Policy { ..firm, chronic_percent: 4 }, 10_000, day(0))
+  expect circuit.standing(day(0)).top_up == 400
+
+  circuit.record(day(0), :added(401))
+  expect circuit.standing(day(0)).top_up == 599
+}
+
+test "the top-up amount is the capacity under the largest limits" {
+  largest = Percent.units(Int.max_value())
+  lax = Policy { ..firm, leak_limit_percent: largest, chronic_percent: largest }
+  capacity = each(1, 1_000_000_000)
+  expect Circuit.new(lax, capacity, day(0)).standing(day(0)).top_up == capacity
+}
+
+test "no new gas is offered once the replacement is overdue" {
+  var circuit = leaking_on([0, 1, 2])
+  expect circuit.standing(day(367)).top_up == 1000
+  expect circuit.standing(day(368)).top_up is none
+
+  circuit.record(day(368), :recovered(9999))
+  expect circuit.standing(day(368)).top_up is none
+}
+
+test "an overdue replacement keeps a top-up amount that has no new gas in it" {
+  var emptied = leaking_on([0, 1, 2])
+  emptied.record(day(368), :recovered(10_000))
+  expect emptied.standing(day(368)).top_up == 10_000
+
+  var at_limit = leaking_on([0, 1, 2])
+  at_limit.record(day(367), :added(1000))
+  expect at_limit.standing(day(368)).top_up == 0
+}

@@ -241,6 +241,27 @@ fn Model.record(edit self, today: Int, event: Event) {
   }
 }
 
+// Whether adding this much would open a repair or set a replacement's deadline, found by trying it.
+fn Model.would_start_something(self, today: Int, grams: Grams) -> Bool {
+  var tried = copy self
+  tried.record(today, :added(grams))
+  tried.open_job() is not none or tried.replace_by != @replace_by
+}
+
+// Searches for the amount, so as to share none of the library's arithmetic.
+fn Model.top_up(self, today: Int) -> Int? {
+  if @is_retired() or @open_job() is not none { return none }
+
+  var safe = 0, too_much = @capacity + 1
+  while too_much - safe > 1 {
+    middle = (safe + too_much) / 2
+    if @would_start_something(today, middle) { too_much = middle } else { safe = middle }
+  }
+
+  is_refill = safe > @held()
+  if is_refill and @ban(today) is not none { none } else { safe }
+}
+
 fn Model.standing(self, today: Int) -> Standing {
   outlook: Outlook = match @replace_by {
     some(deadline) => :replace_by(day(deadline))
@@ -254,6 +275,7 @@ fn Model.standing(self, today: Int) -> Standing {
     unrepaired_rate: @rate(@unrepaired(today)),
     limit: @policy.leak_limit_percent,
     held: @held(),
+    top_up: @top_up(today),
     shut_down: @shut_down(@log.size).map(since => day(since)),
     repair: @repair(),
     schedule: @schedule(),

@@ -33,10 +33,21 @@ pub fn share_of(capacity: Grams, grams: Size) -> Percent {
   Percent.units((grams * 10_000).ceil_div(capacity))
 }
 
+// Returns the most whole grams whose share of `capacity` isn't over `limit`. A limit can be any
+// size, so that may not fit in an Int.
+pub fn most_within(capacity: Grams, limit: Percent) -> i128 {
+  proved require limit >= 0
+
+  i128(limit.units) * capacity / 10_000
+}
+
 expect share_of(40_000, 0) == 0
 expect share_of(40_000, 4000) == 10
 expect share_of(40_000, 4001) == 10.01
 expect share_of(1, 1_000_000_000) == 100_000_000_000
+expect most_within(40_000, 10) == 4000
+expect most_within(12_345, 7.25) == 895
+expect most_within(9, 10) == 0
 
 test "the longest period fits after the last date" {
   expect "{days_after(time.Date { year: 9000, month: 12, day: 31 }, 36_500)}" == "9100-12-07"
