@@ -12,6 +12,7 @@ roof-chiller
 server-room
   Refill      allowed
   Leak rate   0.00% a year (0 g), limit 10.00%
+  Top-up      up to 1,200 g may be added today without starting a repair or a replacement
   Owed        no repair or test
   Inspection  due 2027-02-01
   Schedule    normal
@@ -20,6 +21,7 @@ server-room
 cold-store
   Refill      allowed
   Leak rate   46.00% a year (11,500 g), 0.00% since repair, limit 20.00%
+  Top-up      up to 5,000 g may be added today without starting a repair or a replacement
   Owed        no repair or test
   Inspection  due 2027-03-21
   Schedule    extra, until an inspection passes on or after 2027-10-12

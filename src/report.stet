@@ -48,6 +48,8 @@ pub fn describe(name: Str, standing: Standing, today: time.Date) -> Text {
     text += row("Recovered", "{grams(standing.held)} hasn't been put back")
   }
 
+  if standing.top_up is some(amount) { text += row("Top-up", top_up(amount)) }
+
   if standing.ban != :retired {
     if standing.shut_down is some(since) {
       text += row("Shut down", "since {since}, so the dates below assume a recharge today")
@@ -98,6 +100,14 @@ fn leak_rate(standing: Standing) -> Text {
   }
 
   "{text}, limit {standing.limit}%"
+}
+
+fn top_up(amount: Size) -> Text {
+  if amount == 0 {
+    return "any gas added today would start a repair or a replacement"
+  }
+
+  "up to {grams(amount)} may be added today without starting a repair or a replacement"
 }
 
 fn owed(repair: Repair, today: time.Date) -> Text {

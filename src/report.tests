@@ -47,7 +47,7 @@ test "nothing is owed on a retired circuit" {
 
 test "a name can't forge a line" {
   standing = Circuit(firm, 1, day(0)).standing(day(0))
-  expect describe("a\n  Refill\u{1b}[2J", standing, day(0)).lines().size == 7
+  expect describe("a\n  Refill\u{1b}[2J", standing, day(0)).lines().size == 8
 }
 
 test "a replacement refuses refills from the day after it's due, ahead of a late repair" {
@@ -75,6 +75,19 @@ test "any standing has one verdict on refills, and all its lapses" (
 // The text after this label, on each line that has it.
 fn values_of(report: Str, label: Str) -> List<Text> {
   report.lines().filter_map(line => "{(try line.strip_prefix("  {label} ")).trim()}")
+}
+
+test "a standing's top-up amount is shown once, and no line without one" (
+  standing: Standing,
+  today: time.Date,
+) {
+  shown = values_of(describe("north", standing, today), "Top-up")
+  match standing.top_up {
+    none => expect shown.is_empty()
+    some(0) => expect shown == ["any gas added today would start a repair or a replacement"]
+    some(amount) =>
+      expect shown.size == 1 and shown[0].starts_with("up to {amount.with_commas()} g ")
+  }
 }
 
 fn expect_due(line: Str, date: time.Date, today: time.Date) {
