@@ -594,6 +594,8 @@ spec fn is_overdue(repair: Repair, today: Date) -> Bool {
 fn Circuit.top_up(self, today: Date, leaked_in_year: Size) -> Size? {
   proved require time.days_between(@latest, today) >= 0, leaked_in_year == @gas.year_total(today)
 
+  claim never panics
+
   if @is_retired or @repair is not none { return none }
 
   unrepaired = min(leaked_in_year, @unrepaired_grams)
@@ -619,6 +621,7 @@ pub fn Circuit.standing(self, today: Date) -> Standing fails Problem {
         == share_of(@capacity, min(result.leaked_in_year, @unrepaired_grams))
       and result.limit == @policy.leak_limit_percent
       and result.held == @gas.held
+      and result.top_up == @top_up(today, result.leaked_in_year)
       and result.shut_down == @shut_down
       and result.repair == @repair_on(today)
       and result.schedule == @schedule_on(today)

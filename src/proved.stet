@@ -29,7 +29,8 @@ pub fn servicing_costs_nothing(
 }
 
 // Writing gas off hides no leakage, lifts no refusal and is no lapse. Only the gas that's waiting
-// to go back is any different.
+// to go back is any different, and the top-up amount that includes it, which falls by no more than
+// was written off.
 pub fn writing_off_changes_nothing_else(
   untouched: Circuit,
   grams: Grams,
@@ -42,7 +43,14 @@ pub fn writing_off_changes_nothing_else(
   circuit.record(date, :written_off(grams))
   after = circuit.standing(later)
   proof circuits.idle_days_add_up(untouched, circuit, later)
-  untouched.standing(later) == Standing { ..after, held: after.held + grams }
+  before = untouched.standing(later)
+  top_up_follows = match (before.top_up, after.top_up) {
+    (some(amount), some(less)) => amount - grams <= less <= amount
+    (some(_), none) => after.ban == :replacement_overdue
+    (none, _) => after.top_up is none
+  }
+
+  top_up_follows and before == Standing { ..after, held: after.held + grams, top_up: before.top_up }
 }
 
 // Nobody can buy time, on that day or any later one, by topping a circuit up.
@@ -68,6 +76,68 @@ pub fn refilling_extends_no_repair(untouched: Circuit, grams: Grams, date: Date)
     and after.due() <= before.due()
     and after.deadline <= before.deadline
     and after.last_follow_up == before.last_follow_up
+}
+
+// Whether a repair was opened, or a replacement's deadline set, between these two standings.
+fn has_started_something(before: Standing, after: Standing) -> Bool {
+  (before.repair is none and after.repair is not none)
+    or (before.outlook is not :replace_by(_) and after.outlook is :replace_by(_))
+}
+
+// A technician who keeps to the top-up amount starts no repair or replacement, and makes no lapse.
+pub fn top_up_is_safe(untouched: Circuit, today: Date, grams: Grams) -> Bool
+    fails circuits.Problem {
+  claim if succeeds { result }
+
+  before = untouched.standing(today)
+  amount = before.top_up else return true
+  if grams > amount { return true }
+
+  var refilled = copy untouched
+  refilled.record(today, :added(grams))
+  after = refilled.standing(today)
+  not has_started_something(before, after) and after.findings == before.findings
+}
+
+// The amount is no lower than it has to be. Any more starts one or the other, unless it's the
+// capacity, which it's never above.
+pub fn top_up_is_the_most(untouched: Circuit, today: Date, grams: Grams) -> Bool
+    fails circuits.Problem {
+  claim if succeeds { result }
+
+  before = untouched.standing(today)
+  amount = before.top_up else return true
+  if amount >= untouched.capacity { return amount == untouched.capacity }
+  if grams <= amount { return true }
+
+  var refilled = copy untouched
+  refilled.record(today, :added(grams))
+  has_started_something(before, refilled.standing(today))
+}
+
+// A circuit has an amount exactly when it's in service with no repair open, unless its replacement
+// is overdue and the amount would have new gas in it.
+pub fn top_up_is_given(untouched: Circuit, today: Date) -> Bool fails circuits.Problem {
+  claim if succeeds { result }
+
+  before = untouched.standing(today)
+  if untouched.is_retired or before.repair is not none { return before.top_up is none }
+  if before.ban != :replacement_overdue or before.held == untouched.capacity {
+    return before.top_up is not none
+  }
+
+  var refilled = copy untouched
+  refilled.record(today, :added(before.held + 1))
+  (before.top_up is not none) == has_started_something(before, refilled.standing(today))
+}
+
+// While refills are refused, nobody is told that more may go in than the circuit's own gas.
+pub fn top_up_offers_no_refused_gas(circuit: Circuit, today: Date) -> Bool fails circuits.Problem {
+  claim if succeeds { result }
+
+  standing = circuit.standing(today)
+  amount = standing.top_up else return true
+  standing.ban is none or amount <= standing.held
 }
 
 // Counts the days on which a circuit had gas in it, from its entries alone. `days` are those before

@@ -38,6 +38,8 @@ pub fn share_of(capacity: Grams, grams: Size) -> Percent {
 pub fn most_within(capacity: Grams, limit: Percent) -> i128 {
   proved require limit >= 0
 
+  claim result * 10_000 <= limit.units * capacity < (result + 1) * 10_000
+
   i128(limit.units) * capacity / 10_000
 }
 
