@@ -34,6 +34,9 @@ write_firm 50000 3
 write_log 'for (n = 19; n >= 0; n--) for (i = 0; i < 50000; i++) print date(n) ",c" i ",added,60"'
 expect_lines 2000-03-01 50000 'OVERDUE, was due 2000-02-16'
 
+# Before they go over the limit, each has a top-up amount.
+expect_lines 2000-01-16 50000 'up to 40 g may be added today'
+
 # One circuit that's topped up nearly every day, so that its year is always full.
 write_firm 1 3
 write_log 'for (n = 0; n < 1008000; n++) print date(n) ",c0,added,1"'
