@@ -1,6 +1,6 @@
 # Refrigerant Leak Standing
 
-A library, and a small command, that turn technicians' refrigerant top-ups into a yearly leak rate for each cooling circuit. The next technician learns whether a refill is allowed, which test is owed, when inspections can return to normal, and whether the circuit should be replaced. It applies the firm's own thresholds, and has no country's regulations built in.
+A library, and a small command, that turn technicians' refrigerant top-ups into a yearly leak rate for each cooling circuit. The next technician learns whether a refill is allowed, how much gas may go in, which test is owed, when inspections can return to normal, and whether the circuit should be replaced. It applies the firm's own thresholds, and has no country's regulations built in.
 
 ## Run it
 
@@ -66,10 +66,20 @@ Each whole day in between is idle, and moves the repair's dates, the next inspec
 
 **The yearly rate** is the leakage of the last 365 days over the capacity. Leakage is the gas that's added beyond what was recovered from that circuit and not written off. Once the repair for a high rate closes, only later leakage is held against the limit. A refill is refused while a repair's next step or a replacement is overdue, and after retirement. [NOTES.md](NOTES.md) has the finer rules.
 
+**The `Top-up` line** gives the most whole grams that one more `added` could have on that day, without opening a repair or setting a replacement's deadline.
+
+```text
+  Top-up      up to 2,500 g may be added today without starting a repair or a replacement
+```
+
+**That's a ceiling, and not what the circuit needs.** It includes recovered gas that's waiting to go back, and is never more than the capacity. It keeps the rate since repair within the circuit's limit, and the yearly rate within `chronic_percent` unless the circuit already has to be replaced. At 0 g, the line says that any gas would start one or the other. It's only advice, so a larger top-up is logged and judged as usual, and isn't a lapse for being larger.
+
+A circuit that's retired or has a repair open has no such line. Nor has one whose replacement is overdue, if the amount would include new gas, since that refill is refused.
+
 ## Use the library
 The library reads no files and no clock. `fleet.survey(firm, entries, today)` gives every circuit's standing, and `logbook.parse` reads the entries from CSV. Another Stet project adds it with `stet add THIS-FOLDER/src firm/fleet`, and then writes `import firm/fleet` or `import firm/fleet/logbook`.
 
-The events that it takes, such as `:added(500)`, `:written_off(500)` and `:shut_down`, are in src/events.stet. A standing's `shut_down` is the day on which the circuit was emptied, or none if it's running. Read dates from a standing, since a `Circuit`'s own `repair` and `schedule` are as of its latest entry. To follow one circuit, from a module in src/:
+The events that it takes, such as `:added(500)`, `:written_off(500)` and `:shut_down`, are in src/events.stet. A standing's `shut_down` is the day on which the circuit was emptied, or none if it's running. Its `top_up` is the `Top-up` line's amount in grams, or none where the report has no such line. Read dates from a standing, since a `Circuit`'s own `repair` and `schedule` are as of its latest entry. To follow one circuit, from a module in src/:
 
 ```stet
 import ./circuits { Circuit }
@@ -88,13 +98,15 @@ fn may_refill_after_service(policy: Policy, serviced: Date, today: Date) -> Bool
 **One circuit.** These hold for every policy and every series of entries that a `Circuit` accepts. The claims are in src/circuits.stet and src/proved.stet. They go by the dates as idle days have moved them.
 - A new circuit is in service and on normal inspections, with no leakage, repair, lapse or replacement deadline.
 - Gas that's recovered and put back is never leakage, and once it's back, no part of a standing shows that servicing, except that putting it back ends a shutdown. Every other gram that's added is leakage, for exactly 365 days, and the rate is that share of the capacity, rounded up to a hundredth of a percent.
-- Writing gas off lowers the gas that's waiting to go back by that much, and changes no other part of a standing. More than is waiting is rejected.
+- Writing gas off lowers the gas that's waiting to go back by that much, and a top-up amount by no more. If the replacement is overdue, the amount may go altogether. No other part of a standing changes. More than is waiting is rejected.
 - A top-up opens a repair exactly when none is open and it takes the rate over the limit. Otherwise only work or a failed test or inspection opens one. A standing never shows the rate since repair over the limit with no repair open, or with normal inspections.
 - A repair closes only after the work, a passed initial test and a passed follow-up test, in that order. A failed test sends it back to the work.
 - A top-up sends a repair back to the work exactly when it has some leakage, leaves the rate since repair over the limit, and comes more than `follow_up_days` after the initial test whose follow-up is owed, not counting idle days. So in no log does work that old close the repair.
 - Apart from idle days, a repair's deadline for the work and its initial test moves only then, and only to a missed follow-up date that's earlier. A refill puts off none of a repair's dates, and never lifts a refusal, even if it ends a shutdown.
 - Each initial test that counts gives the follow-up test `follow_up_days`, up to and including the first one after the deadline. Only idle days then move that date, and once it has passed, no series of entries gets a refill allowed until the repair closes.
 - A refill is allowed exactly when the circuit isn't retired, and neither a repair's next step nor a replacement is overdue.
+- Adding a standing's top-up amount or less, on its day, opens no repair, sets no replacement's deadline and is no lapse. Adding more always opens a repair or sets that deadline, unless the amount is the capacity, which it's never above. Both are about an `added` that's accepted, so not one that takes a year past 100 million tonnes.
+- A standing has a top-up amount exactly when the circuit isn't retired and has no repair open, unless its replacement is overdue and the amount would include new gas. While refills are refused, it's never more than the gas that's waiting to go back.
 - Extra inspections start exactly when a top-up takes the rate over the limit. They end only when one passes, a whole quiet period after the last repair closed. Each inspection of a running circuit sets the next by the policy's interval, and only idle days put it off otherwise.
 - A replacement's deadline is set exactly when a top-up takes the yearly rate over `chronic_percent`, or makes `replace_after_leaks` leaks in `repeat_days`. It's `replacement_days` after that top-up, and never moves. Until then, a plan is advised exactly while there are at least `plan_after_leaks` leaks in the last `repeat_days`.
 - A shutdown lasts from `shut_down` until any gas is added, and a second `shut_down` before then is rejected. Until the circuit is retired, each idle day moves these by exactly a day, unless they're before it: the repair's deadline, its follow-up date and last follow-up date, the last day for a top-up that calls for no new work, the next inspection and the end of the quiet period.
@@ -120,7 +132,7 @@ The proofs assume that Stet's libraries do what they say.
 - Reading the CSV is tested by examples, and on generated and damaged logs. Those have empty rows, stray quotes in skipped columns, and any name that a circuit can have. Reading the firm's JSON and the options, finding today's date, the messages and the exit codes are tested by examples.
 - Which entry a rejected log is blamed on and why, and the order of the circuits, are tested on generated logs, against reading the log day by day.
 - That a true log's leakage is the gas that really escaped is tested on generated leaks, servicing and overcharges.
-- The report's other lines are tested by examples. Their dates, and which are marked overdue, are tested on generated standings too.
+- The report's other lines are tested by examples. Their dates, which are marked overdue, and the `Top-up` line's amount are tested on generated standings too.
 - A script runs logs of a million entries. Measured by hand, they take 1 to 10 seconds and up to 200 MB.
 
 In case a claim misstates a rule, whole standings are also compared with a slow model, on generated logs, policies and capacities, with and without shutdowns, through to retirement.
