@@ -95,29 +95,50 @@ fn may_refill_after_service(policy: Policy, serviced: Date, today: Date) -> Bool
 ```
 
 ## What's proved
-**One circuit.** These hold for every policy and every series of entries that a `Circuit` accepts. The claims are in src/circuits.stet and src/proved.stet. They go by the dates as idle days have moved them.
+The proofs take the log at its word. A day's entries count in the order that they're written, and a circuit counts as empty from a `shut_down` to the next `added`, however much gas is really in it.
+
+**One circuit.** These hold for every policy and every series of entries that a `Circuit` accepts. The claims are in src/circuits.stet and src/proved.stet. Dates are as idle days have moved them, and "over the limit" means the rate since repair.
 - A new circuit is in service and on normal inspections, with no leakage, repair, lapse or replacement deadline.
-- Gas that's recovered and put back is never leakage, and once it's back, no part of a standing shows that servicing, except that putting it back ends a shutdown. Every other gram that's added is leakage, for exactly 365 days, and the rate is that share of the capacity, rounded up to a hundredth of a percent.
-- Writing gas off lowers the gas that's waiting to go back by that much, and a top-up amount by no more. If the replacement is overdue, the amount may go altogether. No other part of a standing changes. More than is waiting is rejected.
-- A top-up opens a repair exactly when none is open and it takes the rate over the limit. Otherwise only work or a failed test or inspection opens one. A standing never shows the rate since repair over the limit with no repair open, or with normal inspections.
-- A repair closes only after the work, a passed initial test and a passed follow-up test, in that order. A failed test sends it back to the work.
-- A top-up sends a repair back to the work exactly when it has some leakage, leaves the rate since repair over the limit, and comes more than `follow_up_days` after the initial test whose follow-up is owed, not counting idle days. So in no log does work that old close the repair.
-- Apart from idle days, a repair's deadline for the work and its initial test moves only then, and only to a missed follow-up date that's earlier. A refill puts off none of a repair's dates, and never lifts a refusal, even if it ends a shutdown.
-- Each initial test that counts gives the follow-up test `follow_up_days`, up to and including the first one after the deadline. Only idle days then move that date, and once it has passed, no series of entries gets a refill allowed until the repair closes.
-- A refill is allowed exactly when the circuit isn't retired, and neither a repair's next step nor a replacement is overdue.
-- Adding a standing's top-up amount or less, on its day, opens no repair, sets no replacement's deadline and is no lapse. Adding more always opens a repair or sets that deadline, unless the amount is the capacity, which it's never above. Both are about an `added` that's accepted, so not one that takes a year past 100 million tonnes.
-- A standing has a top-up amount exactly when the circuit isn't retired and has no repair open, unless its replacement is overdue and the amount would include new gas. While refills are refused, it's never more than the gas that's waiting to go back.
-- Extra inspections start exactly when a top-up takes the rate over the limit. They end only when one passes, a whole quiet period after the last repair closed. Each inspection of a running circuit sets the next by the policy's interval, and only idle days put it off otherwise.
-- A replacement's deadline is set exactly when a top-up takes the yearly rate over `chronic_percent`, or makes `replace_after_leaks` leaks in `repeat_days`. It's `replacement_days` after that top-up, and never moves. Until then, a plan is advised exactly while there are at least `plan_after_leaks` leaks in the last `repeat_days`.
-- A shutdown lasts from `shut_down` until any gas is added, and a second `shut_down` before then is rejected. Until the circuit is retired, each idle day moves these by exactly a day, unless they're before it: the repair's deadline, its follow-up date and last follow-up date, the last day for a top-up that calls for no new work, the next inspection and the end of the quiet period.
-- However often a circuit is shut down, it gets no more days with gas in it before its repair's deadline, the follow-up test that's owed or its next inspection has passed. Shutting down never lifts a refusal, however long the circuit then stands empty, and causes none that it wouldn't have met if it had kept running.
-- While a circuit is shut down, no repair closes and its extra inspections don't end. A quiet period has at least `quiet_days` with gas in the circuit.
-- The lapses are exactly the refills that were made while refused, the follow-up tests and inspections that passed during a shutdown, and the other verification tests that passed out of turn.
 - An entry that's rejected changes nothing.
+
+Leakage:
+- Gas that's recovered and put back is never leakage. If nothing is logged in between, the two entries leave no trace in a standing, except that the `added` ends a shutdown.
+- Every other gram that's added is leakage, for exactly 365 days. The yearly rate is that leakage over the capacity, rounded up to a hundredth of a percent.
+- Writing gas off lowers the gas that's waiting to go back by that much, and more than is waiting is rejected. The top-up amount falls by no more than that, or may go altogether if the replacement is overdue. Nothing else in a standing changes.
+
+Repairs:
+- A top-up opens a repair exactly when none is open and it takes the rate over the limit. Otherwise only work or a failed test or inspection opens one. A new repair is due in `repair_days`.
+- A standing that's over the limit always has an open repair and extra inspections.
+- A repair closes only after the work, a passed initial test and a passed follow-up test, in that order. A failed test sends it back to the work.
+- A top-up sends a repair back to the work exactly when the follow-up test is owed, the initial test was more than `follow_up_days` ago (not counting idle days), and the top-up has some leakage and leaves the rate over the limit. Work that's still waiting for its initial test counts however old it is.
+- Only such a top-up brings a repair's deadline forward, and only to the follow-up date that was missed. Only idle days put the deadline off.
+- Each initial test that counts gives the follow-up test `follow_up_days`, but the first one after the repair's deadline sets the last follow-up date. Only idle days move that last date. Once it has passed, refills are refused until the repair closes, whatever is logged.
+
+Refills:
+- A refill is allowed exactly when the circuit isn't retired, and neither a repair's next step nor a replacement is overdue.
+- A refill puts off none of a repair's dates, and never lifts a refusal, even if it ends a shutdown.
+- One `added` of the top-up amount or less, on that day, opens no repair, sets no replacement's deadline and is no lapse.
+- The amount is never above the capacity. If it's below, adding more always opens a repair or sets a replacement's deadline.
+- A standing has a top-up amount exactly when the circuit isn't retired and has no repair open, unless its replacement is overdue and the amount would include new gas. While refills are refused, it's never more than the gas that's waiting to go back.
+- The lapses are exactly the refills that were made while refused, the follow-up tests and inspections that passed during a shutdown, and any other initial or follow-up test that passed out of turn.
+
+Inspections and replacement:
+- Extra inspections start exactly when a top-up takes the rate over the limit. They end only when one passes, a whole quiet period after the last repair closed.
+- Each inspection of a running circuit sets the next by the policy's interval. Otherwise only idle days put the next one off.
+- Going over the limit counts as one leak, however many refills follow under that repair.
+- A replacement's deadline is set exactly when a top-up takes the yearly rate over `chronic_percent`, or makes `replace_after_leaks` leaks in `repeat_days`. It's `replacement_days` after that top-up, and never moves.
+- Until that deadline is set, a plan is advised exactly while there are at least `plan_after_leaks` leaks in the last `repeat_days`.
+
+Shutdowns:
+- A shutdown lasts from `shut_down` until any gas is added, and a second `shut_down` before then is rejected.
+- Each idle day moves a repair's due dates, the next inspection and the end of the quiet period by exactly a day, unless they've already passed or the circuit is retired.
+- However often a circuit is shut down, it gets no more days with gas in it before its repair's deadline, the follow-up test that's owed or its next inspection has passed.
+- Shutting down and standing empty, for however long, neither lifts a refusal nor causes one. But a follow-up test that passes during the shutdown doesn't count, so refills will be refused unless it's repeated in time.
+- While a circuit is shut down, no repair closes and its extra inspections don't end. A quiet period has at least `quiet_days` with gas in the circuit.
 
 **A firm's log.** These hold of `fleet.survey`, for every firm, log and day. The claims are in src/fleet.stet and src/proofs/fleet_harms.stet.
 - Each circuit that has begun by that day gets a standing, and no other does. It's that of a new `Circuit`, with its own limit if it has one, after just its own entries up to and including that day. Those go by date, and a day's stay in the log's order. So all of the above holds of it.
-- A log is accepted exactly when no two circuits share a name and no entry is impossible, whatever day is asked for.
+- A log is accepted exactly when no two circuits share a name and no entry is impossible, whatever day is asked for. [NOTES.md](NOTES.md) says which entries are impossible, and how much gas is too much.
 - A survey always ends, and never crashes, unless it runs out of memory. Nor do `Circuit.record` and `Circuit.standing` crash.
 
 **The report.** The claims are in src/report.stet and src/main.stet, and begin after the two files have been parsed.
