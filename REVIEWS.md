@@ -21,3 +21,47 @@ None of these is against README.md or NOTES.md, but each could hurt a user. All 
 7. **One circuit's entry can stop every circuit's report.** Emptying an overcharged circuit, as `03-01 recovered 40500` and `03-01 written_off 500`, rejects the whole log, since that's more than the capacity.
 8. **Some damaged amounts are read as smaller ones.** Under the header `date,circuit,event,grams,note`, the row `2026-06-01,roof-chiller,added,5,000` counts as 5 g. A file that's cut short in its last cell, from `4500` to `45`, counts as 45 g.
 9. **Missed inspections never refuse a refill.** With an empty log, refills are still allowed in 2036, nine years after the first inspection was due.
+
+## 2027-01-08, at 1efaf04
+**One bug found.** This review looked where the one above didn't.
+
+### Bug: ditto marks hide an entry, with no warning, if the log's dates have a time
+The command reads `2026-03-03 00:00:00`, which is how a database or a spreadsheet may export a date, as 2026-03-03. Take this log, in which the technician's name is repeated by ditto marks:
+
+```text
+date,circuit,event,grams,technician
+2026-03-01 00:00:00,roof-chiller,added,100,Ana
+2026-03-02 00:00:00,roof-chiller,added,100,"
+2026-03-03 00:00:00,roof-chiller,added,5000,"
+```
+
+Run `tmp/main example/firm.json LOG --on 2026-06-01 --circuit roof-chiller`.
+
+- **The right answer** is to reject the log. NOTES.md says that a quoted cell of several lines with a date and an event "is taken for an entry that stray quotes have hidden, and the log is rejected". Without the times it is, with "line 3: a quote runs on past this line, and hides another entry". With `Ana` in place of each ditto mark, the report has 13.00% (5,200 g), a repair that was due on 2026-04-02, and refills refused.
+- **The program** loses the 5,000 g, prints no warning, and exits with 0. So a circuit whose repair is overdue is cleared for a refill, against rules 1, 2 and 5 of NOTES.md:
+
+```text
+  Refill      allowed
+  Leak rate   0.50% a year (200 g), limit 10.00%
+  Top-up      up to 3,800 g may be added today without starting a repair or a replacement
+  Owed        no repair or test
+```
+
+Dates that end in `T00:00:00` or ` 00:00:00.000` are read as dates too, and `T00:00:00` was also seen to lose the entry.
+
+### What else was tried
+- 6,000 random logs in the spellings that the reader accepts (midnight times, `+5000`, `5000.0`, `05000`, padding, any order of columns), with and without ditto marks, each against its plain form. The 231 wrong reports all had both times and ditto marks.
+- Odd and repeated `--on` and `--circuit`, today's date under twelve `TZ` settings, files behind links, a file name that isn't UTF-8, a closed output, and the report piped back in as a log.
+- Limits from 0 to the largest, on capacities of 1 g and 1,000 tonnes. Names in Persian, Hebrew and emoji.
+- Other large shapes: 16,384 and 200,000 columns, a million empty rows, an 18 MB cell, an unclosed quote above a million rows, numbers of 3 million digits, and 1,500 circuits topped up daily for 700 days. The slowest took 5 s.
+- The library, asked for a standing after each of 100,000 entries, with and without lapses. Both took 0.6 s, and an earlier standing kept its own lapses.
+
+### For the owner to decide
+These go on from the list above, with the same circuit and year. None is against README.md or NOTES.md.
+
+10. **Some repairs can only be closed by a lapse.** `03-01 added 5000`, `04-05 repaired` and `initial_passed`, then the charge is lost: `04-20 shut_down` with nothing to recover, and `04-25 repaired` and `initial_passed`. The last follow-up date, 04-15, has passed, so refills are refused until a follow-up test passes. But that test doesn't count until gas is added. `04-26 added 40000` and `04-27 follow_up_passed` close the repair, with a lapse for good.
+11. **A new threshold rejudges the past.** `03-01 added 3000` and `06-01 added 500` are within 10%. Lower the limit to 5% on 2027-01-08, and a repair has been overdue since 03-31, refills are refused, and June's top-up is a lapse. Putting it back to 10% clears all three.
+12. **An `added` far above the capacity isn't questioned,** though such a `recovered` is. `03-01 added 400000`, a slip for 40000 or 4000, shows 1000% and sets a replacement's deadline.
+13. **The rate takes no account of how long a loss took.** 4,000 g lost in the two days after `since` owes nothing. 4,500 g lost over three years (`2029-02-01 added 4500`) shows "11.25% a year" and opens a repair.
+14. **Recovered gas waits for ever.** `03-01 recovered 5000` and `2030-03-01 added 9000` count as 4,000 g of leakage, and open no repair.
+15. **The check for hidden entries errs both ways, even with plain dates.** Ditto marks hide an entry with no warning if it's also mistyped, as with `Added` or `02/03/2026`. And a real note of two lines, `Valve, repaired, 2026-02-20` and `see sheet`, rejects the whole log.
