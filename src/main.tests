@@ -992,3 +992,66 @@ test "a circuit whose replacement is overdue isn't told that gas may be added" w
       """
   })
 }
+
+test "ditto marks reject the log, however the entry that they hide is spelled" with scenarios {
+  rows = each(
+    """
+      2026-03-01 00:00:00,roof-chiller,added,100,Ana
+      2026-03-02 00:00:00,roof-chiller,added,100,"
+      2026-03-03 00:00:00,roof-chiller,added,5000,"
+      """,
+    """
+      2026-03-01,roof-chiller,added,100,Ana
+      2026-03-02,roof-chiller,added,100,"
+      03/03/2026,roof-chiller,Added,5000,"
+      """,
+  )
+  with_tool(() => {
+    write_file("log", "date,circuit,event,grams,technician\n{rows}\n")
+    expect run_command("firm log --on 2026-06-01")
+      == failure(1, "log: line 3: a quote runs on past this line, and hides another entry")
+  })
+}
+
+test "a note of two lines is read, even if it has a date and an event" with scenarios {
+  log = """
+    date,circuit,event,grams,note
+    2026-03-01,roof-chiller,added,100,"Valve, repaired, 2026-02-20
+    see sheet, page 2"
+    2026-03-02,roof-chiller,added,200,"valve, flare, drier, gauge, hose"
+    """
+  with_tool(() => {
+    write_file("log", "{log}\n")
+    expect run_command("firm log --on 2026-06-01").stdout == """
+      Standing on 2026-06-01
+
+      roof-chiller
+        Refill      allowed
+        Leak rate   0.75% a year (300 g), limit 10.00%
+        Top-up      up to 3,700 g may be added today without starting a repair or a replacement
+        Owed        no repair or test
+        Inspection  due 2027-02-01
+        Schedule    normal
+        Outlook     keep
+
+      server-room
+        Refill      allowed
+        Leak rate   0.00% a year (0 g), limit 10.00%
+        Top-up      up to 1,200 g may be added today without starting a repair or a replacement
+        Owed        no repair or test
+        Inspection  due 2027-02-01
+        Schedule    normal
+        Outlook     keep
+
+      cold-store
+        Refill      allowed
+        Leak rate   0.00% a year (0 g), limit 20.00%
+        Top-up      up to 5,000 g may be added today without starting a repair or a replacement
+        Owed        no repair or test
+        Inspection  due 2027-02-01
+        Schedule    normal
+        Outlook     keep
+
+      """
+  })
+}
