@@ -145,6 +145,72 @@ test "whatever is typed in a skipped column, every entry is read or the log is r
   expect logbook.entries.map(entry => entry.event) == [:added(1), :added(2), :added(3)]
 }
 
+// How an entry's date, circuit, event and grams may be typed, rightly or wrongly.
+table Spelling | typed: Str {
+  plain        | "2026-03-02,north,added,100"
+  with_time    | "2026-03-02 00:00:00,north,added,100"
+  padded       | " 2026-03-02 , north , added , +100 "
+  no_grams     | "2026-03-02,north,retired,"
+  capital      | "2026-03-02,north,Added,100"
+  local_date   | "02/03/2026,north,added,100"
+  in_one_cell  | "2026-03-02 north added 100,,,"
+}
+
+// A row may end in a lone CR too, though the reader only takes one inside quotes.
+table Ending | typed: Str {
+  lf         | "\n"
+  crlf       | "\r\n"
+  cr         | "\r"
+}
+
+data DittoRow { spelling: Spelling, is_ditto: Bool, ending: Ending }
+
+test "ditto marks in one column never lose an entry, however it's spelled" (rows: [DittoRow; 3]) {
+  column = each(0..=4)
+  var names: List<Text> = ["date", "circuit", "event", "grams"]
+  names.insert(column, "technician")
+  var text = "{names.join(",")}\n"
+  for row in rows {
+    var cells = row.spelling.typed.split(',').map(cell => "{cell}")
+    cells.insert(column, if row.is_ditto { `"` } else { "Ana" })
+    text += cells.join(",") + row.ending.typed
+  }
+
+  logbook = parse(text) catch _ { return }
+  expect logbook.entries.size == rows.size
+}
+
+type Phrase = date | event | words | line_break
+
+test "a quoted note rejects the log just if it has a line break and four commas" (
+  phrases: List<Phrase>,
+  ending: Ending,
+) {
+  commas = each(0..=5)
+  var note = "Valve"
+  for phrase in phrases {
+    note += match phrase {
+      :date => "|2026-02-20"
+      :event => "|repaired"
+      :words => " see sheet"
+      :line_break => ending.typed
+    }
+  }
+
+  // The commas set off its dates and events first, and any that are left go at its end.
+  for _ in 0..commas {
+    (before, after) = note.cut('|')
+    note = "{before},{after else " more"}"
+  }
+
+  text = "date,circuit,event,grams,note\n2026-03-01,north,added,100,\"{note}\"\n"
+  if phrases.has(:line_break) and commas >= 4 {
+    expect parse(text) fails :hides_entry(2)
+  } else {
+    expect parse(text).entries.map(entry => entry.event) == [:added(100)]
+  }
+}
+
 table Blank     | typed: Str {
   nothing       | ""
   spaces        | "  "
