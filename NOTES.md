@@ -1,6 +1,7 @@
 # Notes
 
 ## Open questions
+- Should ditto marks be caught in a row that leaves off its empty `grams` cell, such as `2026-03-03,roof-chiller,retired,"`? They then enclose only three commas, so the ticket's rule of four would lose the entry, against rules 5 and 14. So a quoted cell with a line break and three commas also rejects the log, if it has a comma at one end and a comma or a line break at the other, apart from spaces. The ticket asks for just the one rule.
 - Should a circuit whose replacement is overdue get a `Top-up` line? The ticket gives one to every circuit in service with no repair open, but "up to 1,000 g may be added today" would break rule 5 there. So the line is left out, and the standing has no amount, whenever that amount would include new gas. It stays if it's 0 g or only the circuit's own recovered gas, as neither is a refill.
 
 ## Rules that must always hold
@@ -17,6 +18,7 @@
 11. While a circuit is shut down, no repair closes and its extra inspections never end. No idle day counts toward a quiet period.
 12. Adding the top-up amount that I'm shown, or less, on that day never opens a repair or sets a replacement's deadline.
 13. Adding one gram more always does one or the other, unless the amount shown is the circuit's capacity.
+14. Ditto marks in one column never lose an entry, however it's spelled: each is counted, or the log is rejected.
 
 ## Other rules
 - The yearly rate is the leakage of the last 365 days over the circuit's capacity. A top-up is never scaled up to a year.
@@ -53,5 +55,5 @@
 - Entries after the day that's asked for don't count, and the report says how many there are in the whole log. A circuit whose `since` is after that day is left out.
 - Circuits' names have to match exactly, apart from spaces around a cell of the log. So a name in the firm's file can't begin or end with a space.
 - An empty row is skipped however many cells it has, and a tab counts as a space there. Line numbers in messages still count it.
-- A quoted cell of the log may have several lines. If it also has a date and an event, each set off by commas or line breaks, it's taken for an entry that stray quotes have hidden, and the log is rejected.
+- A lone CR in a quoted cell is a line break. The header's cells and a circuit's name are checked for hidden entries like any other.
 - So that nothing overflows, an amount is at most 1,000 tonnes, a circuit's additions in a year at most 100 million tonnes, a period at most 36,500 days, and a date no later than the year 9000.

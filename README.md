@@ -41,6 +41,8 @@ Without options, it reports on every circuit as of today. It exits with 0 after 
 - `repaired`, `initial_passed`, `initial_failed`, `follow_up_passed` and `follow_up_failed`
 - `inspection_passed`, `inspection_failed`, `shut_down` and `retired`
 
+**A quoted cell with a line break and four or more commas rejects the log,** whatever else it says, since that's what two ditto marks (`"`) make of the entries between them. A real note like that is rejected too, so put it on one line or use fewer commas. Three are enough if the cell has a comma at one end, and a comma or a line break at the other, as when ditto marks hide a row that leaves off its empty `grams`.
+
 **To log an overcharge** that you take out, recover it and then write it off. Otherwise it waits to be put back, and hides that much later leakage.
 
 ```text
@@ -150,7 +152,7 @@ Shutdowns:
 The proofs assume that Stet's libraries do what they say.
 
 ## What's only tested
-- Reading the CSV is tested by examples, and on generated and damaged logs. Those have empty rows, stray quotes in skipped columns, and any name that a circuit can have. Reading the firm's JSON and the options, finding today's date, the messages and the exit codes are tested by examples.
+- Reading the CSV is tested by examples, and on generated and damaged logs. Those have empty rows, stray quotes in skipped columns, ditto marks beside mistyped entries, notes of several lines, and any name that a circuit can have. Reading the firm's JSON and the options, finding today's date, the messages and the exit codes are tested by examples.
 - Which entry a rejected log is blamed on and why, and the order of the circuits, are tested on generated logs, against reading the log day by day.
 - That a true log's leakage is the gas that really escaped is tested on generated leaks, servicing and overcharges.
 - The report's other lines are tested by examples. Their dates, which are marked overdue, and the `Top-up` line's amount are tested on generated standings too.

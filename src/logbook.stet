@@ -2,7 +2,6 @@
 pub module
 
 import csv
-import time
 import ./events { Event }
 import ./fleet { Entry, Name }
 import ./units { Date, Grams }
@@ -105,15 +104,23 @@ fn lines_of_empty_rows(text: Str) -> Set<Int> {
   lines
 }
 
-// Two stray quotes, such as ditto marks, make one valid cell of all that's between them, and the
-// entries there would go uncounted. A real note may have several lines too, so this looks for what
-// were an entry's date and event.
-fn hides_entry(cell: Str) -> Bool {
-  if not cell.has('\n') { return false }
+const line_breaks = ascii_set("\r\n")
 
-  pieces = cell.split_in(ascii_set(",\n"))
-  pieces.any(piece => time.Date.parse(piece.trim()) is not none)
-    and pieces.any(piece => Word.from_name(piece.trim()) is not none)
+// Two stray quotes, such as ditto marks, make one valid cell of all that's between them, and the
+// entries there would go uncounted. A log with a column to spare has at least five, so that cell
+// has four commas however the entries are spelled, or three if a row leaves off its empty grams.
+fn hides_entry(cell: Str) -> Bool {
+  if cell.find_in(line_breaks) is none { return false }
+
+  commas = cell.count(",")
+  commas >= 4 or (commas == 3 and is_between_ditto_marks(cell))
+}
+
+// Whether each of the cell's quotes would be a whole cell itself, in a row that has others.
+fn is_between_ditto_marks(cell: Str) -> Bool {
+  inside = cell.trim_chars(spaces).bytes
+  (inside.first(), inside.last()) is (some(','), some(',' | '\n' | '\r'))
+    | (some('\n' | '\r'), some(','))
 }
 
 fn event_of(row: Row, line: Size) -> Event {

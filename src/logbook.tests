@@ -52,14 +52,19 @@ test "every row is read in its place, even one that repeats the row above" (
   for index, line in logbook.lines { expect line == index + 2 }
 }
 
-test "every name that a circuit can have is read from a log as that name" (text: Text) {
-  edge = each("", " ", "\t", "\n", "\u{a0}", "\"", ",")
+test "a circuit's name is read from a log as it is, unless it could hide an entry" (text: Text) {
+  edge = each("", " ", "\t", "\n", "\u{a0}", "\"", ",", ",,\n,,")
   name = Name.of(each("{edge}{text}", "{text}{edge}")) else return
 
   var log = csv.Writer.for_programs(',')
   log.write_row(["date", "circuit", "event", "grams"])
   log.write_row(["2026-01-03", name, "repaired", ""])
-  expect parse(log.take_text()).entries.map(entry => entry.circuit) == [name]
+  most_commas = if name.starts_with(",") and name.ends_with(",") { 2 } else { 3 }
+  if (name.has('\n') or name.has('\r')) and name.count(",") > most_commas {
+    expect parse(log.take_text()) fails :hides_entry(2)
+  } else {
+    expect parse(log.take_text()).entries.map(entry => entry.circuit) == [name]
+  }
 }
 
 test "grams are whole and positive" {
@@ -178,6 +183,32 @@ test "ditto marks in one column never lose an entry, however it's spelled" (rows
 
   logbook = parse(text) catch _ { return }
   expect logbook.entries.size == rows.size
+}
+
+test "nor do they lose one whose row leaves off its empty grams" {
+  column = each(0..=3)
+  ditto = each(`"`, `" `)
+  ending = each(Ending.all)
+  var names: List<Text> = ["date", "circuit", "event", "grams"]
+  var short: List<Text> = ["2026-03-02", "north", each("retired", "Retired")]
+  var whole: List<Text> = ["2026-03-03", "south", "repaired", ""]
+  names.insert(column, "technician")
+  short.insert(column, ditto)
+  whole.insert(column, `"`)
+  text = "{names.join(",")}\n{short.join(",")}{ending.typed}{whole.join(",")}\n"
+  expect parse(text) fails :hides_entry(2)
+}
+
+test "nor when the second mark is in that row" {
+  expect parse(
+    "date,circuit,event,grams,by\n2026-03-02,south,added,5,\"\n2026-03-03,north,retired,\"\n"
+  ) fails :hides_entry(2)
+}
+
+test "a real note with three commas may begin or end with a comma or a line break" {
+  note = each("\nvalve, flare, drier, hose\n", "valve, flare,\ndrier,", ", valve, flare,\ndrier")
+  expect parse("date,circuit,event,grams,note\n2026-03-01,north,added,100,\"{note}\"\n").lines
+    == [2]
 }
 
 type Phrase = date | event | words | line_break
