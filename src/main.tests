@@ -1055,3 +1055,66 @@ test "a note of two lines is read, even if it has a date and an event" with scen
       """
   })
 }
+
+test "a follow-up test or an inspection doesn't count while most of the gas is out" with scenarios {
+  rows = """
+    2026-03-01,roof-chiller,added,5000
+    2026-03-02,roof-chiller,recovered,38000
+    2026-03-02,roof-chiller,repaired,
+    2026-03-02,roof-chiller,initial_passed,
+    2026-03-03,roof-chiller,follow_up_passed,
+    2026-03-01,server-room,added,1500
+    2026-03-02,server-room,recovered,6001
+    2026-03-02,server-room,repaired,
+    2026-03-02,server-room,initial_passed,
+    2026-03-03,server-room,follow_up_passed,
+    2026-03-04,server-room,added,1
+    2026-03-04,server-room,follow_up_passed,
+    2026-03-02,cold-store,recovered,24000
+    2026-03-02,cold-store,shut_down,
+    2026-03-03,cold-store,inspection_passed,
+    2026-03-05,cold-store,added,1
+    2026-03-05,cold-store,inspection_passed,
+    2026-03-06,cold-store,follow_up_passed,
+    """
+  with_tool(() => {
+    expect run_on_rows("--on 2026-03-08", rows).stdout == """
+      Standing on 2026-03-08
+
+      roof-chiller
+        Refill      allowed
+        Leak rate   12.50% a year (5,000 g), limit 10.00%
+        Recovered   38,000 g hasn't been put back
+        Owed        follow-up test, due 2026-03-12 (opened 2026-03-01)
+        Inspection  due 2026-05-30
+        Schedule    extra, until a quiet period after the repair closes
+        Outlook     keep
+        Lapse       2026-03-03: follow-up test didn't count, as most of the gas was out
+
+      server-room
+        Refill      allowed
+        Leak rate   12.50% a year (1,500 g), 0.00% since repair, limit 10.00%
+        Recovered   6,000 g hasn't been put back
+        Top-up      up to 7,200 g may be added today without starting a repair or a replacement
+        Owed        no repair or test
+        Inspection  due 2026-05-30
+        Schedule    extra, until an inspection passes on or after 2027-03-04
+        Outlook     keep
+        Lapse       2026-03-03: follow-up test didn't count, as most of the gas was out
+
+      cold-store
+        Refill      allowed
+        Leak rate   0.00% a year (0 g), limit 20.00%
+        Recovered   23,999 g hasn't been put back
+        Top-up      up to 25,000 g may be added today without starting a repair or a replacement
+        Owed        no repair or test
+        Inspection  due 2027-02-03
+        Schedule    normal
+        Outlook     keep
+        Lapse       2026-03-03: inspection didn't count, as the circuit was shut down
+        Lapse       2026-03-05: inspection didn't count, as most of the gas was out
+        Lapse       2026-03-06: follow-up test didn't count, as most of the gas was out
+
+      """
+  })
+}
