@@ -383,6 +383,25 @@ pub fn nothing_ends_while_shut_down(
     and (untouched.schedule.regime is :normal or after.schedule.regime is not :normal)
 }
 
+// The same goes for a circuit with more than half of its gas out, even if no shutdown was logged.
+pub fn nothing_ends_while_gas_is_out(
+  untouched: Circuit,
+  date: Date,
+  event: Event,
+  later: Date,
+) -> Bool fails circuits.Problem {
+  claim if succeeds { result }
+
+  before = untouched.standing(date)
+  if before.held <= untouched.capacity - before.held { return true }
+
+  var circuit = copy untouched
+  circuit.record(date, event)
+  after = circuit.standing(later)
+  (before.repair is none or after.repair is not none)
+    and (before.schedule.regime is :normal or after.schedule.regime is not :normal)
+}
+
 // However often a circuit is shut down and recharged, it gets no more days with gas in it than
 // `repair_days` before its repair's deadline has passed.
 pub fn shutdowns_buy_no_repair_days(
