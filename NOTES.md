@@ -19,6 +19,7 @@
 12. Adding the top-up amount that I'm shown, or less, on that day never opens a repair or sets a replacement's deadline.
 13. Adding one gram more always does one or the other, unless the amount shown is the circuit's capacity.
 14. Ditto marks in one column never lose an entry, however it's spelled: each is counted, or the log is rejected.
+15. No repair closes, and no extra inspections end, while more than half of a circuit's capacity is waiting to go back.
 
 ## Other rules
 - The yearly rate is the leakage of the last 365 days over the circuit's capacity. A top-up is never scaled up to a year.
@@ -41,10 +42,11 @@
 - Each idle day moves these dates a day later, unless they're before it: the repair's deadline, its follow-up date and last follow-up date, the last day for a top-up over the limit that calls for no new work, the next inspection, and the end of the quiet period. That includes dates set during the shutdown, and every rule here goes by the moved dates.
 - The rate's 365 days, `repeat_days`, a replacement's deadline and the day that a repair opened keep to the calendar.
 - During a shutdown, by the log's order, a follow-up test or an inspection that passes changes nothing. It's one lapse, even if it's also out of turn. One that fails opens a repair or sends it back to the work, but doesn't set the next inspection's date. Work, initial tests, recovery and write-offs count as usual.
+- Outside a shutdown, a follow-up test or an inspection that passes while more than half of the capacity is waiting to go back is also one lapse, even if it's out of turn. An inspection that fails then still sets the next one's date.
 - A shut-down circuit may be retired. Its dates then stop moving. A library caller still sees the shutdown's date, but the report leaves it out.
 - If a refill is refused for several reasons, the one given is retirement, or else an overdue replacement.
 - Whatever is added first replaces what was recovered from that circuit, however long ago and from whichever cylinder. Recovered gas waits until it's put back or written off.
-- Writing gas off lowers the gas that hasn't been put back, which the top-up amount includes, and changes nothing else. It's never a lapse.
+- Writing gas off lowers the gas that hasn't been put back, which the top-up amount includes and which can keep a test from counting, and changes nothing else. It's never a lapse.
 - Putting back a circuit's own recovered gas isn't a refill, so it's no lapse while refills are refused.
 - The top-up amount is for one more `added`, after the entries of the day that's asked for. It doesn't allow for later entries in the log, or for the most that a year's additions may come to.
 - The first extra inspection is counted from the day that the rate went over the limit, unless one was due sooner. A verification test isn't an inspection.

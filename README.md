@@ -66,6 +66,8 @@ Each whole day in between is idle, and moves the repair's dates, the next inspec
 
 **Don't log `shut_down` for a circuit that's only switched off.** It still holds gas, so it can still leak while its deadlines are put off. The log can't show that a circuit is really empty, so the program takes its word.
 
+**Put the gas back before a follow-up test or an inspection.** While more than half of the capacity is waiting to go back, one that passes changes nothing and is a lapse, even with no `shut_down`. Waiting gas moves no date, and every other entry counts as usual.
+
 **The yearly rate** is the leakage of the last 365 days over the capacity. Leakage is the gas that's added beyond what was recovered from that circuit and not written off. Once the repair for a high rate closes, only later leakage is held against the limit. A refill is refused while a repair's next step or a replacement is overdue, and after retirement. [NOTES.md](NOTES.md) has the finer rules.
 
 **The `Top-up` line** gives the most whole grams that one more `added` could have on that day, without opening a repair or setting a replacement's deadline.
@@ -112,6 +114,7 @@ Repairs:
 - A top-up opens a repair exactly when none is open and it takes the rate over the limit. Otherwise only work or a failed test or inspection opens one. A new repair is due in `repair_days`.
 - A standing that's over the limit always has an open repair and extra inspections.
 - A repair closes only after the work, a passed initial test and a passed follow-up test, in that order. A failed test sends it back to the work.
+- No repair closes, and no extra inspections end, while more than half of the capacity is waiting to go back.
 - A top-up sends a repair back to the work exactly when the follow-up test is owed, the initial test was more than `follow_up_days` ago (not counting idle days), and the top-up has some leakage and leaves the rate over the limit. Work that's still waiting for its initial test counts however old it is.
 - Only such a top-up brings a repair's deadline forward, and only to the follow-up date that was missed. Only idle days put the deadline off.
 - Each initial test that counts gives the follow-up test `follow_up_days`, but the first one after the repair's deadline sets the last follow-up date. Only idle days move that last date. Once it has passed, refills are refused until the repair closes, whatever is logged.
@@ -122,11 +125,11 @@ Refills:
 - One `added` of the top-up amount or less, on that day, opens no repair, sets no replacement's deadline and is no lapse.
 - The amount is never above the capacity. If it's below, adding more always opens a repair or sets a replacement's deadline.
 - A standing has a top-up amount exactly when the circuit isn't retired and has no repair open, unless its replacement is overdue and the amount would include new gas. While refills are refused, it's never more than the gas that's waiting to go back.
-- The lapses are exactly the refills that were made while refused, the follow-up tests and inspections that passed during a shutdown, and any other initial or follow-up test that passed out of turn.
+- The lapses are exactly the refills that were made while refused, the follow-up tests and inspections that passed during a shutdown or with more than half of the capacity waiting to go back, and any other initial or follow-up test that passed out of turn.
 
 Inspections and replacement:
 - Extra inspections start exactly when a top-up takes the rate over the limit. They end only when one passes, a whole quiet period after the last repair closed.
-- Each inspection of a running circuit sets the next by the policy's interval. Otherwise only idle days put the next one off.
+- Each inspection of a running circuit sets the next by the policy's interval, unless it passes with more than half of the capacity waiting to go back. Otherwise only idle days put the next one off.
 - Going over the limit counts as one leak, however many refills follow under that repair.
 - A replacement's deadline is set exactly when a top-up takes the yearly rate over `chronic_percent`, or makes `replace_after_leaks` leaks in `repeat_days`. It's `replacement_days` after that top-up, and never moves.
 - Until that deadline is set, a plan is advised exactly while there are at least `plan_after_leaks` leaks in the last `repeat_days`.

@@ -51,6 +51,7 @@ pub type Lapse =
   | banned_refill(grams: Size, Ban)
   | test_out_of_turn(Test)
   | test_while_shut_down(Test)
+  | test_while_gas_is_out(Test)
 
 pub data Finding { date: Date, lapse: Lapse }
 
@@ -247,8 +248,10 @@ pub fn Circuit.record(edit self, date: Date, event: Event) fails Problem {
   }
 
   // The only way to close a repair is the work, then the initial test, then the follow-up test on a
-  // running circuit. Only work, a failed test or a top-up opens one.
+  // running circuit with at most half of its gas out. Only work, a failed test or a top-up opens
+  // one.
   spec is_running = old @shut_down is none
+  spec can_pass = is_running and old @gas.held * 2 <= old @capacity
   spec before = standing_repair?.next
   spec last_follow_up = standing_repair?.last_follow_up
 
@@ -267,7 +270,7 @@ pub fn Circuit.record(edit self, date: Date, event: Event) fails Problem {
             time.days_between(date, due) == @policy.follow_up_days
           }
       }
-      :tested(:follow_up, :passed) if is_running and before is some(:follow_up_test(_, _, _)) =>
+      :tested(:follow_up, :passed) if can_pass and before is some(:follow_up_test(_, _, _)) =>
         after is none
       :added(_) => after == before or after is some(:work)
       else => after == before
@@ -294,13 +297,13 @@ pub fn Circuit.record(edit self, date: Date, event: Event) fails Problem {
     (@schedule.regime is not :normal) == (leaked > 0 and @leaks_over_limit(date))
   }
 
-  // They end only when one passes on a running circuit, a whole quiet period after the last repair
+  // They end only when one passes on such a circuit, a whole quiet period after the last repair
   // closed.
   claim if succeeds and regime is not :normal {
     (@schedule.regime is :normal)
       == (regime is :extra_after_repair(end)
         and date >= end
-        and is_running
+        and can_pass
         and event is :tested(:inspection, :passed))
   }
 
@@ -309,9 +312,10 @@ pub fn Circuit.record(edit self, date: Date, event: Event) fails Problem {
       or (regime is :extra_during_repair and time.days_between(date, end) == @policy.quiet_days)
   }
 
-  // A running circuit's inspection sets the date of the next, and a rate over the limit can bring
-  // that forward.
-  spec is_inspection = is_running and event is :tested(:inspection, _)
+  // A running circuit's inspection sets the date of the next, unless it passes with most of the gas
+  // out. A rate over the limit can bring that forward.
+  spec is_inspection = (can_pass and event is :tested(:inspection, :passed))
+    or (is_running and event is :tested(:inspection, :failed))
 
   claim if succeeds and is_inspection {
     time.days_between(date, @schedule.due)
@@ -359,8 +363,8 @@ pub fn Circuit.record(edit self, date: Date, event: Event) fails Problem {
   claim @is_retired == (old @is_retired or (succeeds and event is :retired))
 
   // The only lapses are new gas while refills are refused, a follow-up test or inspection that
-  // passes during a shutdown, and a verification test that passes out of turn. Each is listed for
-  // good.
+  // passes during a shutdown or with most of the gas out, and a verification test that passes out
+  // of turn. Each is listed for good.
   claim if succeeds {
     lapse = (old self).lapse_in(date, event)
     @findings == match lapse {
@@ -398,6 +402,8 @@ spec fn Circuit.lapse_in(self, date: Date, event: Event) -> Lapse? {
     :added(grams) if grams > @gas.held => :banned_refill(grams - @gas.held, try @refusal(date))
     :tested(:follow_up, :passed) if @shut_down is not none => :test_while_shut_down(:follow_up)
     :tested(:inspection, :passed) if @shut_down is not none => :test_while_shut_down(:inspection)
+    :tested(kind, :passed) if kind is :follow_up | :inspection and @gas.held * 2 > @capacity =>
+      :test_while_gas_is_out(kind)
     :tested(:initial, :passed) if owed is not some(:initial_test) => :test_out_of_turn(:initial)
     :tested(:follow_up, :passed) if owed is not some(:follow_up_test(_, _, _)) =>
       :test_out_of_turn(:follow_up)
@@ -554,9 +560,16 @@ fn Circuit.record_test(edit self, date: Date, kind: Test, outcome: Outcome) {
   proved require date == @latest
 
   // An empty circuit can't show that it doesn't leak in normal running.
-  if @shut_down is not none and kind is not :initial and outcome is :passed {
-    @findings.push(Finding { date, lapse: :test_while_shut_down(kind) })
-    return
+  if kind is not :initial and outcome is :passed {
+    if @shut_down is not none {
+      @findings.push(Finding { date, lapse: :test_while_shut_down(kind) })
+      return
+    }
+
+    if @gas.held > @capacity / 2 {
+      @findings.push(Finding { date, lapse: :test_while_gas_is_out(kind) })
+      return
+    }
   }
 
   repair = repairs.after_test(@repair, @policy, date, kind, outcome)

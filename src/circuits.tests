@@ -293,6 +293,30 @@ test "an inspection of an empty circuit sets no date, and matters only if it fai
   expect circuit.repair?.opened == day(200) and circuit.findings.size == 1
 }
 
+test "an inspection ends no extra ones with more than half of the gas out, but does with half" {
+  var circuit = repaired_leaker()
+  circuit.record(day(200), :recovered(5001))
+  circuit.record(day(200), :tested(:inspection, :passed))
+  expect circuit.schedule == Schedule { regime: :extra_after_repair(day(190)), due: day(90) }
+
+  circuit.record(day(201), each(Event.added(1), Event.written_off(1)))
+  circuit.record(day(201), :tested(:inspection, :passed))
+  expect circuit.schedule == Schedule { regime: :normal, due: day(566) }
+  expect circuit.findings
+    == [Finding { date: day(200), lapse: :test_while_gas_is_out(:inspection) }]
+}
+
+test "with the gas out and no shutdown, other entries count as usual, and no date moves" {
+  standing = after([
+    (0, :recovered(10_000)),
+    (1, :tested(:inspection, :failed)),
+    (2, :repaired),
+    (2, :tested(:initial, :passed)),
+  ]).standing(day(13))
+  expect standing.schedule.due == day(366) and standing.repair?.due() == day(12)
+  expect standing.ban == :repair_overdue and standing.findings.is_empty()
+}
+
 test "only whole days of a shutdown move a date, and only once they're over" {
   (today, deadline) = each((10, 30), (11, 30), (12, 31), (500, 519))
   var circuit = after([(0, :added(2000)), (10, :shut_down)])

@@ -197,6 +197,11 @@ fn Model.record(edit self, today: Int, event: Event) {
     return
   }
 
+  if 2 * @held() > @capacity and event is :tested(kind, :passed) and kind is not :initial {
+    @findings.push(Finding { date: day(today), lapse: :test_while_gas_is_out(kind) })
+    return
+  }
+
   ban = @ban(today)
   owed = @repair()?.next
   @log.push(Line { day: today, event })

@@ -142,6 +142,7 @@ fn lapse(found: Lapse) -> Text {
       "{grams(amount)} added although refills were refused ({reason(ban)})"
     :test_out_of_turn(kind) => "{test_name(kind)} didn't count, as it wasn't the step owed"
     :test_while_shut_down(kind) => "{test_name(kind)} didn't count, as the circuit was shut down"
+    :test_while_gas_is_out(kind) => "{test_name(kind)} didn't count, as most of the gas was out"
   }
 }
 
