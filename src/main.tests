@@ -1118,3 +1118,59 @@ test "a follow-up test or an inspection doesn't count while most of the gas is o
       """
   })
 }
+
+test "a report that refuses refills has no top-up line, not even for 0 g" with scenarios {
+  rows = """
+    2026-03-01,roof-chiller,added,30000
+    2026-03-02,roof-chiller,added,30000
+    2026-03-02,roof-chiller,repaired,
+    2026-03-02,roof-chiller,initial_passed,
+    2026-03-03,roof-chiller,follow_up_passed,
+    2027-04-01,roof-chiller,recovered,40000
+    2026-03-01,server-room,added,9000
+    2026-03-02,server-room,added,9000
+    2026-03-02,server-room,repaired,
+    2026-03-02,server-room,initial_passed,
+    2026-03-03,server-room,follow_up_passed,
+    2027-02-01,server-room,added,1200
+    2027-04-01,server-room,recovered,500
+    2027-04-01,server-room,added,500
+    2026-03-31,cold-store,added,20000
+    2026-04-01,cold-store,added,20000
+    2026-04-01,cold-store,repaired,
+    2026-04-01,cold-store,initial_passed,
+    2026-04-02,cold-store,follow_up_passed,
+    """
+  with_tool(() => {
+    expect run_on_rows("--on 2027-04-01", rows).stdout == """
+      Standing on 2027-04-01
+
+      roof-chiller
+        Refill      refused: its replacement is overdue
+        Leak rate   0.00% a year (0 g), limit 10.00%
+        Recovered   40,000 g hasn't been put back
+        Owed        no repair or test
+        Inspection  OVERDUE, was due 2026-05-30
+        Schedule    extra, until an inspection passes on or after 2027-03-03
+        Outlook     replace, OVERDUE, was due 2027-03-02
+
+      server-room
+        Refill      refused: its replacement is overdue
+        Leak rate   10.00% a year (1,200 g), limit 10.00%
+        Owed        no repair or test
+        Inspection  OVERDUE, was due 2026-05-30
+        Schedule    extra, until an inspection passes on or after 2027-03-03
+        Outlook     replace, OVERDUE, was due 2027-03-02
+
+      cold-store
+        Refill      allowed
+        Leak rate   0.00% a year (0 g), limit 20.00%
+        Top-up      up to 5,000 g may be added today without starting a repair or a replacement
+        Owed        no repair or test
+        Inspection  OVERDUE, was due 2026-06-29
+        Schedule    extra, until an inspection passes on or after 2027-04-02
+        Outlook     replace, due 2027-04-01
+
+      """
+  })
+}
