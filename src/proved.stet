@@ -131,13 +131,12 @@ pub fn top_up_is_given(untouched: Circuit, today: Date) -> Bool fails circuits.P
   (before.top_up is not none) == has_started_something(before, refilled.standing(today))
 }
 
-// While refills are refused, nobody is told that more may go in than the circuit's own gas.
-pub fn top_up_offers_no_refused_gas(circuit: Circuit, today: Date) -> Bool fails circuits.Problem {
+// Nobody is shown a top-up amount while refills are refused.
+pub fn refusal_has_no_top_up(circuit: Circuit, today: Date) -> Bool fails circuits.Problem {
   claim if succeeds { result }
 
   standing = circuit.standing(today)
-  amount = standing.top_up else return true
-  standing.ban is none or amount <= standing.held
+  standing.ban is none or standing.top_up is none
 }
 
 // Counts the days on which a circuit had gas in it, from its entries alone. `days` are those before
