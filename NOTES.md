@@ -2,7 +2,6 @@
 
 ## Open questions
 - Should ditto marks be caught in a row that leaves off its empty `grams` cell, such as `2026-03-03,roof-chiller,retired,"`? They then enclose only three commas, so the ticket's rule of four would lose the entry, against rules 5 and 14. So a quoted cell with a line break and three commas also rejects the log, if it has a comma at one end and a comma or a line break at the other, apart from spaces. The ticket asks for just the one rule.
-- Should a circuit whose replacement is overdue get a `Top-up` line? The ticket gives one to every circuit in service with no repair open, but "up to 1,000 g may be added today" would break rule 5 there. So the line is left out, and the standing has no amount, whenever that amount would include new gas. It stays if it's 0 g or only the circuit's own recovered gas, as neither is a refill.
 
 ## Rules that must always hold
 1. Gas that I recover and put back into the same circuit never counts as leakage, and every other gram that I add does, including any in place of gas that I wrote off.
@@ -20,6 +19,7 @@
 13. Adding one gram more always does one or the other, unless the amount shown is the circuit's capacity.
 14. Ditto marks in one column never lose an entry, however it's spelled: each is counted, or the log is rejected.
 15. No repair closes, and no extra inspections end, while more than half of a circuit's capacity is waiting to go back.
+16. I'm never shown a top-up amount while refills are refused.
 
 ## Other rules
 - The yearly rate is the leakage of the last 365 days over the circuit's capacity. A top-up is never scaled up to a year.

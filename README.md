@@ -78,7 +78,7 @@ Each whole day in between is idle, and moves the repair's dates, the next inspec
 
 **That's a ceiling, and not what the circuit needs.** It includes recovered gas that's waiting to go back, and is never more than the capacity. It keeps the rate since repair within the circuit's limit, and the yearly rate within `chronic_percent` unless the circuit already has to be replaced. At 0 g, the line says that any gas would start one or the other. It's only advice, so a larger top-up is logged and judged as usual, and isn't a lapse for being larger.
 
-A circuit that's retired or has a repair open has no such line. Nor has one whose replacement is overdue, if the amount would include new gas, since that refill is refused.
+There's no such line while a repair is open or refills are refused, though putting back the circuit's own gas is still no lapse.
 
 ## Use the library
 The library reads no files and no clock. `fleet.survey(firm, entries, today)` gives every circuit's standing, and `logbook.parse` reads the entries from CSV. Another Stet project adds it with `stet add THIS-FOLDER/src firm/fleet`, and then writes `import firm/fleet` or `import firm/fleet/logbook`.
@@ -108,7 +108,7 @@ The proofs take the log at its word. A day's entries count in the order that the
 Leakage:
 - Gas that's recovered and put back is never leakage. If nothing is logged in between, the two entries leave no trace in a standing, except that the `added` ends a shutdown.
 - Every other gram that's added is leakage, for exactly 365 days. The yearly rate is that leakage over the capacity, rounded up to a hundredth of a percent.
-- Writing gas off lowers the gas that's waiting to go back by that much, and more than is waiting is rejected. The top-up amount falls by no more than that, or may go altogether if the replacement is overdue. Nothing else in a standing changes.
+- Writing gas off lowers the gas that's waiting to go back by that much, and more than is waiting is rejected. The top-up amount falls by no more than that. Nothing else in a standing changes.
 
 Repairs:
 - A top-up opens a repair exactly when none is open and it takes the rate over the limit. Otherwise only work or a failed test or inspection opens one. A new repair is due in `repair_days`.
@@ -124,7 +124,7 @@ Refills:
 - A refill puts off none of a repair's dates, and never lifts a refusal, even if it ends a shutdown.
 - One `added` of the top-up amount or less, on that day, opens no repair, sets no replacement's deadline and is no lapse.
 - The amount is never above the capacity. If it's below, adding more always opens a repair or sets a replacement's deadline.
-- A standing has a top-up amount exactly when the circuit isn't retired and has no repair open, unless its replacement is overdue and the amount would include new gas. While refills are refused, it's never more than the gas that's waiting to go back.
+- A standing has a top-up amount exactly when refills are allowed and no repair is open.
 - The lapses are exactly the refills that were made while refused, the follow-up tests and inspections that passed during a shutdown or with more than half of the capacity waiting to go back, and any other initial or follow-up test that passed out of turn.
 
 Inspections and replacement:

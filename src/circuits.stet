@@ -124,8 +124,8 @@ pub data Standing {
   // Recovered gas that can go back without counting as leakage.
   held: Size,
   // The most that one more `added` could have on that day, without opening a repair or setting a
-  // replacement's deadline. It includes `held`, and is at most the capacity. It's none if the
-  // circuit is retired or has a repair open, or if adding that much would be a refused refill.
+  // replacement's deadline. It includes `held`, and is at most the capacity. It's none while a
+  // repair is open or refills are refused.
   top_up: Size?,
   // The day on which it was emptied, if no gas has been added since. The repair and the schedule
   // are then as if it were recharged on the day that was asked for.
@@ -609,7 +609,7 @@ fn Circuit.top_up(self, today: Date, leaked_in_year: Size) -> Size? {
 
   claim never panics
 
-  if @is_retired or @repair is not none { return none }
+  if @repair is not none or @ban(today) is not none { return none }
 
   unrepaired = min(leaked_in_year, @unrepaired_grams)
   var new_gas = most_within(@capacity, @policy.leak_limit_percent) - unrepaired
@@ -617,10 +617,7 @@ fn Circuit.top_up(self, today: Date, leaked_in_year: Size) -> Size? {
     new_gas = min(new_gas, most_within(@capacity, @policy.chronic_percent) - leaked_in_year)
   }
 
-  amount = Size(min(@gas.held + new_gas, @capacity))
-
-  // Nobody is told that new gas may go in while the replacement is overdue.
-  if amount > @gas.held and @ban(today) is not none { none } else { amount }
+  Size(min(@gas.held + new_gas, @capacity))
 }
 
 // Returns the standing on `today`, which can't be before the latest entry.

@@ -405,12 +405,15 @@ test "no new gas is offered once the replacement is overdue" {
   expect circuit.standing(day(368)).top_up is none
 }
 
-test "an overdue replacement keeps a top-up amount that has no new gas in it" {
+test "nor is its own gas, or 0 g, though putting its own gas back is no lapse" {
   var emptied = leaking_on([0, 1, 2])
   emptied.record(day(368), :recovered(10_000))
-  expect emptied.standing(day(368)).top_up == 10_000
+  expect emptied.standing(day(368)).top_up is none
+
+  emptied.record(day(368), :added(10_000))
+  expect emptied.findings.is_empty()
 
   var at_limit = leaking_on([0, 1, 2])
   at_limit.record(day(367), :added(1000))
-  expect at_limit.standing(day(368)).top_up == 0
+  expect at_limit.standing(day(367)).top_up == 0 and at_limit.standing(day(368)).top_up is none
 }

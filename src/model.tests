@@ -255,7 +255,7 @@ fn Model.would_start_something(self, today: Int, grams: Grams) -> Bool {
 
 // Searches for the amount, so as to share none of the library's arithmetic.
 fn Model.top_up(self, today: Int) -> Int? {
-  if @is_retired() or @open_job() is not none { return none }
+  if @ban(today) is not none or @open_job() is not none { return none }
 
   var safe = 0, too_much = @capacity + 1
   while too_much - safe > 1 {
@@ -263,8 +263,7 @@ fn Model.top_up(self, today: Int) -> Int? {
     if @would_start_something(today, middle) { too_much = middle } else { safe = middle }
   }
 
-  is_refill = safe > @held()
-  if is_refill and @ban(today) is not none { none } else { safe }
+  safe
 }
 
 fn Model.standing(self, today: Int) -> Standing {

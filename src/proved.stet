@@ -46,8 +46,7 @@ pub fn writing_off_changes_nothing_else(
   before = untouched.standing(later)
   top_up_follows = match (before.top_up, after.top_up) {
     (some(amount), some(less)) => amount - grams <= less <= amount
-    (some(_), none) => after.ban == :replacement_overdue
-    (none, _) => after.top_up is none
+    else => after.top_up == before.top_up
   }
 
   top_up_follows and before == Standing { ..after, held: after.held + grams, top_up: before.top_up }
@@ -115,20 +114,12 @@ pub fn top_up_is_the_most(untouched: Circuit, today: Date, grams: Grams) -> Bool
   has_started_something(before, refilled.standing(today))
 }
 
-// A circuit has an amount exactly when it's in service with no repair open, unless its replacement
-// is overdue and the amount would have new gas in it.
-pub fn top_up_is_given(untouched: Circuit, today: Date) -> Bool fails circuits.Problem {
+// A circuit that may be refilled has an amount exactly when it has no repair open.
+pub fn top_up_is_given(circuit: Circuit, today: Date) -> Bool fails circuits.Problem {
   claim if succeeds { result }
 
-  before = untouched.standing(today)
-  if untouched.is_retired or before.repair is not none { return before.top_up is none }
-  if before.ban != :replacement_overdue or before.held == untouched.capacity {
-    return before.top_up is not none
-  }
-
-  var refilled = copy untouched
-  refilled.record(today, :added(before.held + 1))
-  (before.top_up is not none) == has_started_something(before, refilled.standing(today))
+  standing = circuit.standing(today)
+  standing.ban is not none or (standing.top_up is not none) == (standing.repair is none)
 }
 
 // Nobody is shown a top-up amount while refills are refused.
