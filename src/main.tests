@@ -1174,3 +1174,76 @@ test "a report that refuses refills has no top-up line, not even for 0 g" with s
       """
   })
 }
+
+test "an overcharged circuit can be emptied" with scenarios {
+  rows = """
+    2026-03-01,roof-chiller,recovered,40500
+    2026-03-01,roof-chiller,written_off,500
+    """
+  with_tool(() => {
+    expect run_on_rows("--on 2026-03-01 --circuit roof-chiller", rows).stdout
+      .contains("  Recovered   40,000 g hasn't been put back\n")
+  })
+}
+
+test "a circuit can hold a quarter more than its capacity, which its rates still go by"
+    with scenarios {
+  rows = """
+    2026-03-01,roof-chiller,recovered,40500
+    2026-03-01,roof-chiller,written_off,500
+    2026-03-01,server-room,recovered,12000
+    2026-03-01,server-room,recovered,3000
+    2026-03-01,cold-store,added,31253
+    2026-03-01,cold-store,added,100
+    """
+  with_tool(() => {
+    write_file("firm", example_firm.replace("25000", "25003"))
+    expect run_on_rows("--on 2026-03-02", rows).stdout == """
+      Standing on 2026-03-02
+
+      roof-chiller
+        Refill      allowed
+        Leak rate   0.00% a year (0 g), limit 10.00%
+        Recovered   40,000 g hasn't been put back
+        Top-up      up to 40,000 g may be added today without starting a repair or a replacement
+        Owed        no repair or test
+        Inspection  due 2027-02-01
+        Schedule    normal
+        Outlook     keep
+
+      server-room
+        Refill      allowed
+        Leak rate   0.00% a year (0 g), limit 10.00%
+        Recovered   15,000 g hasn't been put back
+        Top-up      up to 12,000 g may be added today without starting a repair or a replacement
+        Owed        no repair or test
+        Inspection  due 2027-02-01
+        Schedule    normal
+        Outlook     keep
+
+      cold-store
+        Refill      allowed
+        Leak rate   125.40% a year (31,353 g), limit 20.00%
+        Owed        repair and initial test, due 2026-03-31 (opened 2026-03-01)
+        Inspection  due 2026-05-30
+        Schedule    extra, until a quiet period after the repair closes
+        Outlook     replace, due 2027-03-01
+
+      """
+  })
+}
+
+test "a gram more than that can't be waiting to go back" with scenarios {
+  rows = """
+    2026-03-01,cold-store,recovered,25000
+    2026-03-01,cold-store,recovered,6253
+    2026-03-01,cold-store,recovered,1
+    """
+  with_tool(() => {
+    write_file("firm", example_firm.replace("25000", "25003"))
+    expect run_on_rows("--on 2026-03-02", rows) == failure(
+      1,
+      "log: line 4: cold-store: more gas was recovered than the 0 g that the circuit could hold",
+    )
+  })
+}
