@@ -191,7 +191,16 @@ test "it agrees on which entry is the first that's impossible" (visits: List<Vis
 // What really happens to a circuit's gas. Nobody sees it escape, so that's never logged. An
 // overcharge has been there from the start, on top of the 10,000 g that belong inside.
 type Amount = Int where 1 <= it <= 10_000
-type Chore = escape(Amount) | take_out(Amount) | remove_overcharge(Amount) | drain | fill
+type Overcharge = Int where 1 <= it <= 2500
+
+type Chore =
+  | escape(Amount)
+  | take_out(Amount)
+  | remove_overcharge(Amount)
+  | drain
+  | drain_with(Overcharge)
+  | fill
+
 type YearOfChores = List<Chore> where it.size < 365
 
 test "a true log is accepted, and its leakage is the gas that really escaped" (
@@ -214,6 +223,10 @@ test "a true log is accepted, and its leakage is the gas that really escaped" (
       }
       :drain => if inside > 0 {
         text += "{start},recovered,{inside}\n"
+        inside = 0
+      }
+      :drain_with(extra) => {
+        text += "{start},recovered,{inside + extra}\n{start},written_off,{extra}\n"
         inside = 0
       }
       :fill => if inside < 10_000 {
