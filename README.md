@@ -51,6 +51,8 @@ date,circuit,event,grams
 2026-03-01,server-room,written_off,500
 ```
 
+A circuit can hold a quarter more than its capacity, rounded down to whole grams. That much may be waiting to go back, and more rejects the log. Rates and the top-up amount's ceiling go by the capacity itself.
+
 **Gas that's added in place of written-off gas counts as leakage.** So don't write off gas that the circuit needs back, even if you discard it and recharge from another cylinder. Leakage that's already counted stays, including an overcharge that was logged as `added`.
 
 **To log a shutdown,** when you empty a circuit to wait for a part or for the season, log its recovery as usual, and then `shut_down`. The next `added` ends the shutdown, even if it only puts the same gas back.

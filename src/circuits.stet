@@ -98,7 +98,7 @@ pub type Circuit {
   claim if @schedule.regime is :extra_after_repair(end) {
     time.days_between(@latest, end) <= @policy.quiet_days
   }
-  claim @gas.held <= @capacity
+  claim @gas.held * 4 <= @capacity * 5
   claim @unrepaired_grams <= max_grams_in_year
   claim every day: Date {
     if time.days_between(@latest, day) >= 0 { @gas.year_total(day) <= max_grams_in_year }
@@ -124,7 +124,7 @@ pub data Standing {
   // Recovered gas that can go back without counting as leakage.
   held: Size,
   // The most that one more `added` could have on that day, without opening a repair or setting a
-  // replacement's deadline. It includes `held`, and is at most the capacity. It's none while a
+  // replacement's deadline. It includes `held`, but is at most the capacity. It's none while a
   // repair is open or refills are refused.
   top_up: Size?,
   // The day on which it was emptied, if no gas has been added since. The repair and the schedule
@@ -391,7 +391,7 @@ spec fn Circuit.is_impossible(self, date: Date, event: Event) -> Bool {
   date < @latest
     or (@is_retired and event is not :recovered(_) | :written_off(_))
     or (event is :shut_down and @shut_down is not none)
-    or (event is :recovered(grams) and @gas.held + grams > @capacity)
+    or (event is :recovered(grams) and (@gas.held + grams) * 4 > @capacity * 5)
     or (event is :written_off(grams) and grams > @gas.held)
     or (event is :added(grams) and @gas.year_total(date) + grams > max_grams_in_year)
 }
@@ -433,6 +433,9 @@ spec fn Circuit.is_chronic(self, date: Date) -> Bool {
   @gas.year_total(date) * 10_000 > @policy.chronic_percent.units * @capacity
 }
 
+// An overcharged circuit holds up to a quarter more than its capacity.
+fn Circuit.most_it_holds(self) -> Size { @capacity + @capacity / 4 }
+
 fn Circuit.check(self, date: Date, event: Event) {
   if date < @latest { fail Problem.too_early(@latest) }
   if @is_retired and event is not :recovered(_) | :written_off(_) { fail Problem.already_retired }
@@ -442,7 +445,7 @@ fn Circuit.check(self, date: Date, event: Event) {
   prove @gas.year_total(date) <= max_grams_in_year
 
   // A slip of the pen here would hide that much leakage later.
-  room = @capacity - @gas.held
+  room = @most_it_holds() - @gas.held
   if event is :recovered(grams) and grams > room { fail Problem.more_than_it_holds(room) }
   if event is :written_off(grams) and grams > @gas.held {
     fail Problem.more_than_is_waiting(@gas.held)

@@ -78,7 +78,7 @@ test "an impossible entry is rejected" {
   var circuit = after([(5, :recovered(9000))])
   expect circuit.record(day(4), :repaired) fails :too_early(_)
   expect circuit.standing(day(4)) fails :too_early(_)
-  expect circuit.record(day(5), :recovered(1001)) fails :more_than_it_holds(1000)
+  expect circuit.record(day(5), :recovered(3501)) fails :more_than_it_holds(3500)
   expect circuit.record(day(5), :written_off(9001)) fails :more_than_is_waiting(9000)
 }
 

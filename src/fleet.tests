@@ -181,7 +181,7 @@ test "it agrees on which entry is the first that's impossible" (visits: List<Vis
     each(
       Entry { date: day(number), circuit: "Roof", event: :repaired },
       Entry { date: day(number), circuit: "annex", event: :retired },
-      Entry { date: day(number), circuit: "cellar", event: :recovered(7000) },
+      Entry { date: day(number), circuit: "cellar", event: :recovered(8750) },
       Entry { date: day(361), circuit: "roof", event: :repaired },
     ),
   )

@@ -95,7 +95,7 @@ test "a mistake in the log is reported by its line, with no standings" with scen
     ),
     // These two are fine themselves, and make an earlier line with a later date impossible.
     (
-      "2026-05-01,server-room,recovered,1,",
+      "2026-05-01,server-room,recovered,3001,",
       "line 7: server-room: more gas was recovered than the 11999 g that the circuit could hold",
     ),
     (

@@ -288,8 +288,8 @@ fn Model.standing(self, today: Int) -> Standing {
   }
 }
 
-// These land on the policy's limits, and just beside them.
-type Amount = one | half_limit | limit | double_limit | half_charge | chronic
+// These land on the limits of the policy and the circuit, and just beside them.
+type Amount = one | half_limit | limit | double_limit | half_charge | all_it_holds | chronic
 
 fn Model.grams(self, amount: Amount) -> Grams {
   limit = @allowance(@policy.leak_limit_percent)
@@ -299,6 +299,7 @@ fn Model.grams(self, amount: Amount) -> Grams {
     :limit => limit
     :double_limit => limit * 2
     :half_charge => @capacity / 2
+    :all_it_holds => min(@allowance(125), 1_000_000_000)  // No entry has more.
     :chronic => @allowance(@policy.chronic_percent)
   })
 }
@@ -355,7 +356,7 @@ fn Model.events_of(self, action: Action) -> List<Event> {
 type Trial { circuit: Circuit, model: Model, today: Int = 0 }
 
 fn Trial.record(edit self, event: Event) {
-  room = @model.capacity - @model.held()
+  room = @model.allowance(125) - @model.held()
   if @model.is_retired() and event is not :recovered(_) | :written_off(_) {
     expect @circuit.record(day(@today), event) fails :already_retired
   } else if event is :shut_down and @model.shut_down(@model.log.size) is not none {
