@@ -1247,3 +1247,17 @@ test "a gram more than that can't be waiting to go back" with scenarios {
     )
   })
 }
+
+test "a top-up of more than the circuit can hold rejects the log, however much gas is waiting"
+    with scenarios {
+  (rows, line) = each(
+    ("2026-03-01,roof-chiller,added,400000", 2),
+    ("2026-03-01,roof-chiller,recovered,38000\n2026-03-02,roof-chiller,added,50001", 3),
+  )
+  with_tool(() => {
+    expect run_on_rows("--on 2026-03-02", rows) == failure(
+      1,
+      "log: line {line}: roof-chiller: more gas was added at once than the 50000 g that the circuit can hold",
+    )
+  })
+}
