@@ -52,6 +52,21 @@ pub fn writing_off_changes_nothing_else(
   top_up_follows and before == Standing { ..after, held: after.held + grams, top_up: before.top_up }
 }
 
+// No slip of the pen is believed if it moves more gas, in or out, than the circuit could have in
+// it: 125% of its capacity.
+pub fn no_entry_moves_more_than_fits(untouched: Circuit, date: Date, event: Event) -> Bool
+    fails circuits.Problem {
+  claim if succeeds { result }
+
+  var circuit = copy untouched
+  circuit.record(date, event)
+  match event {
+    :added(grams) | :recovered(grams) | :written_off(grams) =>
+      grams * 100 <= untouched.capacity * 125
+    else => true
+  }
+}
+
 // Nobody can buy time, on that day or any later one, by topping a circuit up.
 pub fn refilling_lifts_no_ban(untouched: Circuit, grams: Grams, date: Date, later: Date) -> Bool
     fails circuits.Problem {
