@@ -53,7 +53,7 @@
 - Any new repair starts the quiet period again. A missed inspection shows as overdue, but doesn't refuse refills or lengthen the quiet period.
 - Advice to plan a replacement lapses as the leaks get older than `repeat_days`.
 - Retiring a circuit closes no repair, but nothing more is owed on it, and only gas that's recovered or written off can be logged. Its replacement is a new circuit, with a new name.
-- One impossible entry rejects the whole log, whatever day is asked for, since a standing without it could be wrong. That's an entry for an unknown circuit, one before its `since` or after its retirement, more recovered gas waiting to go back than the circuit can hold, more written off than is waiting, or a `shut_down` of a circuit that's already shut down. The earliest by date is the one that's named.
+- One impossible entry rejects the whole log, whatever day is asked for, since a standing without it could be wrong. That's an entry for an unknown circuit, one before its `since` or after its retirement, more recovered gas waiting to go back than the circuit can hold, one `added` of more than it can hold, more written off than is waiting, or a `shut_down` of a circuit that's already shut down. The earliest by date is the one that's named.
 - Entries after the day that's asked for don't count, and the report says how many there are in the whole log. A circuit whose `since` is after that day is left out.
 - Circuits' names have to match exactly, apart from spaces around a cell of the log. So a name in the firm's file can't begin or end with a space.
 - An empty row is skipped however many cells it has, and a tab counts as a space there. Line numbers in messages still count it.

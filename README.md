@@ -51,7 +51,7 @@ date,circuit,event,grams
 2026-03-01,server-room,written_off,500
 ```
 
-A circuit can hold a quarter more than its capacity, rounded down to whole grams. That much may be waiting to go back, and more rejects the log. Rates and the top-up amount's ceiling go by the capacity itself.
+A circuit can hold a quarter more than its capacity, rounded down to whole grams. That much may be waiting to go back, and more rejects the log. So does one `added` of more than that, however much gas is waiting, though several may add up to more. Rates and the top-up amount's ceiling go by the capacity itself.
 
 **Gas that's added in place of written-off gas counts as leakage.** So don't write off gas that the circuit needs back, even if you discard it and recharge from another cylinder. Leakage that's already counted stays, including an overcharge that was logged as `added`.
 
@@ -106,6 +106,7 @@ The proofs take the log at its word. A day's entries count in the order that the
 **One circuit.** These hold for every policy and every series of entries that a `Circuit` accepts. The claims are in src/circuits.stet and src/proved.stet. Dates are as idle days have moved them, and "over the limit" means the rate since repair.
 - A new circuit is in service and on normal inspections, with no leakage, repair, lapse or replacement deadline.
 - An entry that's rejected changes nothing.
+- No entry is accepted that adds, recovers or writes off more than the capacity and a quarter, or that leaves more than that waiting to go back.
 
 Leakage:
 - Gas that's recovered and put back is never leakage. If nothing is logged in between, the two entries leave no trace in a standing, except that the `added` ends a shutdown.

@@ -22,6 +22,7 @@ pub type Problem =
   | too_early(earliest: Date)
   | more_than_it_holds(room: Int)
   | more_than_is_waiting(held: Size)
+  | too_much_at_once(most: Size)
   | too_much_gas
   | already_retired
   | already_shut_down(since: Date)
@@ -34,6 +35,8 @@ Problem is Shown {
         "more gas was recovered than the {room} g that the circuit could hold"
       :more_than_is_waiting(held) =>
         "more gas was written off than the {held} g that was waiting to go back"
+      :too_much_at_once(most) =>
+        "more gas was added at once than the {most} g that the circuit can hold"
       :too_much_gas => "more than {max_grams_in_year.with_commas()} g was added in a year"
       :already_retired =>
         "the circuit is retired, so gas can only be recovered from it or written off"
@@ -393,6 +396,7 @@ spec fn Circuit.is_impossible(self, date: Date, event: Event) -> Bool {
     or (event is :shut_down and @shut_down is not none)
     or (event is :recovered(grams) and (@gas.held + grams) * 4 > @capacity * 5)
     or (event is :written_off(grams) and grams > @gas.held)
+    or (event is :added(grams) and grams * 4 > @capacity * 5)
     or (event is :added(grams) and @gas.year_total(date) + grams > max_grams_in_year)
 }
 
@@ -449,6 +453,10 @@ fn Circuit.check(self, date: Date, event: Event) {
   if event is :recovered(grams) and grams > room { fail Problem.more_than_it_holds(room) }
   if event is :written_off(grams) and grams > @gas.held {
     fail Problem.more_than_is_waiting(@gas.held)
+  }
+
+  if event is :added(grams) and grams > @most_it_holds() {
+    fail Problem.too_much_at_once(@most_it_holds())
   }
 
   if event is :added(grams) and @gas.leaked_in_year(date) + grams > max_grams_in_year {

@@ -80,18 +80,22 @@ test "an impossible entry is rejected" {
   expect circuit.standing(day(4)) fails :too_early(_)
   expect circuit.record(day(5), :recovered(3501)) fails :more_than_it_holds(3500)
   expect circuit.record(day(5), :written_off(9001)) fails :more_than_is_waiting(9000)
+  expect circuit.record(day(5), :added(12_501)) fails :too_much_at_once(12_500)
 }
 
 test "the largest yearly leakage has a rate, and a gram more is rejected" {
-  var circuit = Circuit.new(firm, 1, day(0))
+  var circuit = Circuit.new(firm, 800_000_000, day(0))
   for _ in 0..100_000 { circuit.record(day(0), :added(1_000_000_000)) }
-  expect circuit.standing(day(0)).yearly_rate == 10_000_000_000_000_000
+  expect circuit.standing(day(0)).yearly_rate == 12_500_000
   expect circuit.record(day(0), :added(1)) fails :too_much_gas
+
+  // The smallest circuit would need too many entries to get there.
+  expect share_of(1, max_grams_in_year) == 10_000_000_000_000_000
 }
 
 // If it did, 721 such years would overflow.
 test "the largest yearly leakage doesn't pile up under a repair that never closes" {
-  var circuit = Circuit.new(firm, 1, day(0))
+  var circuit = Circuit.new(firm, 800_000_000, day(0))
   for year in 0..2 {
     for _ in 0..100_000 { circuit.record(day(year * 365), :added(1_000_000_000)) }
   }

@@ -63,7 +63,8 @@ test "a refill is allowed on a deadline's day and refused on the next, in an uns
     2027-07-01,server-room,retired,,Ana
     2026-08-01,server-room,repaired,,Ben
     2026-09-01,server-room,follow_up_passed,,Chi
-    2026-06-01,server-room,added,15001,Ana
+    2026-06-01,server-room,added,15000,Ana
+    2026-06-01,server-room,added,1,Ana
     2026-08-01,server-room,initial_passed,,Ben
     """
   with_tool(() => {
@@ -970,7 +971,8 @@ test "the top-up amount keeps to the chronic rate, until the circuit has to be r
 
 test "a circuit whose replacement is overdue isn't told that gas may be added" with scenarios {
   rows = """
-    2026-03-01,server-room,added,15001
+    2026-03-01,server-room,added,15000
+    2026-03-01,server-room,added,1
     2026-03-05,server-room,repaired,
     2026-03-05,server-room,initial_passed,
     2026-03-05,server-room,follow_up_passed,

@@ -365,6 +365,8 @@ fn Trial.record(edit self, event: Event) {
     expect @circuit.record(day(@today), event) fails :more_than_it_holds(_)
   } else if event is :written_off(grams) and grams > @model.held() {
     expect @circuit.record(day(@today), event) fails :more_than_is_waiting(_)
+  } else if event is :added(grams) and grams > @model.allowance(125) {
+    expect @circuit.record(day(@today), event) fails :too_much_at_once(_)
   } else {
     @circuit.record(day(@today), event)
     @model.record(@today, event)

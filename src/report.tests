@@ -51,7 +51,7 @@ test "a name can't forge a line" {
 }
 
 test "a replacement refuses refills from the day after it's due, ahead of a late repair" {
-  log: List<(Int, Event)> = [(0, :added(13_000))]
+  log: List<(Int, Event)> = [(0, :added(12_500)), (0, :added(500))]
   expect report_on(365, log).contains("refused: its repair is overdue\n")
   expect report_on(365, log).contains("replace, due 2027-01-01\n")
   expect report_on(366, log).contains("refused: its replacement is overdue\n")
@@ -140,7 +140,12 @@ test "a top-up since the repair has its own rate, and one recovered gram is show
 }
 
 test "a lapse names its own test or refusal" {
-  text = report_on(366, [(0, :added(13_000)), (1, :tested(:initial, :passed)), (366, :added(7))])
+  text = report_on(366, [
+    (0, :added(12_500)),
+    (0, :added(500)),
+    (1, :tested(:initial, :passed)),
+    (366, :added(7)),
+  ])
   expect values_of(text, "Lapse") == [
     "2026-01-02: initial test didn't count, as it wasn't the step owed",
     "2027-01-02: 7 g added although refills were refused (its replacement is overdue)",
