@@ -70,3 +70,11 @@ write_log 'for (n = 0; n < 200000; n++) {
 }'
 expect_lines 8000-01-01 200000 "follow-up test didn't count, as the circuit was shut down"
 expect_lines 8000-01-01 1 'follow-up test, OVERDUE, was due 2001-04-01 (opened 2000-01-06)'
+
+# One overcharged circuit that's emptied, inspected and refilled a quarter of a million times.
+write_firm 1 3
+write_log 'for (n = 0; n < 250000; n++) {
+  at = date(n) ",c0,"
+  print at "recovered,12500\n" at "inspection_passed,\n" at "written_off,2500\n" at "added,10000"
+}'
+expect_lines 3000-01-01 250000 "inspection didn't count, as most of the gas was out"
