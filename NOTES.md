@@ -46,7 +46,7 @@
 - A shut-down circuit may be retired. Its dates then stop moving. A library caller still sees the shutdown's date, but the report leaves it out.
 - If a refill is refused for several reasons, the one given is retirement, or else an overdue replacement.
 - Whatever is added first replaces what was recovered from that circuit, however long ago and from whichever cylinder. Recovered gas waits until it's put back or written off.
-- Writing gas off lowers the gas that hasn't been put back, which the top-up amount includes and which can keep a test from counting, and changes nothing else. It's never a lapse.
+- Writing gas off lowers the gas that hasn't been put back, which the top-up amount includes, and changes nothing else. It's never a lapse. Written-off gas isn't waiting to go back, so it keeps no test from counting.
 - Putting back a circuit's own recovered gas isn't a refill, so it's no lapse while refills are refused.
 - The top-up amount is for one more `added`, after the entries of the day that's asked for. It doesn't allow for later entries in the log, or for the most that a year's additions may come to.
 - The first extra inspection is counted from the day that the rate went over the limit, unless one was due sooner. A verification test isn't an inspection.

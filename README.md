@@ -126,13 +126,13 @@ Refills:
 - A refill is allowed exactly when the circuit isn't retired, and neither a repair's next step nor a replacement is overdue.
 - A refill puts off none of a repair's dates, and never lifts a refusal, even if it ends a shutdown.
 - One `added` of the top-up amount or less, on that day, opens no repair, sets no replacement's deadline and is no lapse.
-- The amount is never above the capacity. If it's below, adding more always opens a repair or sets a replacement's deadline.
+- The amount is never above the capacity. If it's below, any larger `added` that's accepted opens a repair or sets a replacement's deadline.
 - A standing has a top-up amount exactly when refills are allowed and no repair is open.
 - The lapses are exactly the refills that were made while refused, the follow-up tests and inspections that passed during a shutdown or with more than half of the capacity waiting to go back, and any other initial or follow-up test that passed out of turn.
 
 Inspections and replacement:
 - Extra inspections start exactly when a top-up takes the rate over the limit. They end only when one passes, a whole quiet period after the last repair closed.
-- Each inspection of a running circuit sets the next by the policy's interval, unless it passes with more than half of the capacity waiting to go back. Otherwise only idle days put the next one off.
+- Each inspection of a running circuit sets the next by the policy's interval, apart from one that passes with more than half of the capacity waiting to go back. Otherwise only idle days put the next one off.
 - Going over the limit counts as one leak, however many refills follow under that repair.
 - A replacement's deadline is set exactly when a top-up takes the yearly rate over `chronic_percent`, or makes `replace_after_leaks` leaks in `repeat_days`. It's `replacement_days` after that top-up, and never moves.
 - Until that deadline is set, a plan is advised exactly while there are at least `plan_after_leaks` leaks in the last `repeat_days`.
