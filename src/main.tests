@@ -1,5 +1,9 @@
 // These tests run the real main on a simulated machine.
+import time
 import server/scenarios { CommandResult, run_command, start_command, write_file }
+import ./fleet { Equipment }
+import ./policy { Limit }
+import ./units { Grams }
 
 const example_firm: Str = embed "../example/firm.json"
 const example_log: Str = embed "../example/log.csv"
@@ -153,6 +157,22 @@ test "output that's lost exits with 3" with scenarios {
     process.close_output()
     expect process.wait_for_exit(1m) == 3
   })
+}
+
+fn circuit(name: Str, capacity_grams: Grams, limit: Limit? = none) -> Equipment {
+  since = time.Date { year: 2026, month: 2, day: 1 }
+  Equipment { name, capacity_grams, since, leak_limit_percent: limit }
+}
+
+const roof_chiller = circuit("roof-chiller", 40_000)
+const server_room = circuit("server-room", 12_000)
+
+// A quarter of this capacity isn't whole grams, so the most that it holds is 31,253 g.
+const odd_cold_store = circuit("cold-store", 25_003, limit: 20)
+
+// Gives the example's policy to these circuits.
+fn write_firm(circuits: [Equipment]) {
+  write_file("firm", json.encode(Firm { ..json.decode<Firm>(example_firm), circuits }))
 }
 
 // Runs the command on the example firm, with these rows below the log's header.
@@ -516,9 +536,6 @@ test "a shutdown on the deadline, or just overnight, gains nothing" with scenari
   })
 }
 
-// The example firm without its cold store.
-const two_circuits = "{example_firm.cut_text(",\n    \{ \"name\": \"cold-store\"").0}]}"
-
 test "an empty circuit's follow-up test and inspection don't count, unless they fail"
     with scenarios {
   rows = """
@@ -533,7 +550,7 @@ test "an empty circuit's follow-up test and inspection don't count, unless they 
     2026-03-15,server-room,inspection_failed,
     """
   with_tool(() => {
-    write_file("firm", two_circuits)
+    write_firm([roof_chiller, server_room])
     expect run_on_rows("--on 2026-04-01", rows).stdout == """
       Standing on 2026-04-01
 
@@ -577,7 +594,7 @@ test "a shutdown stops the quiet period, but not the replacement's deadline" wit
     2026-03-03,server-room,shut_down,
     """
   with_tool(() => {
-    write_file("firm", two_circuits)
+    write_firm([roof_chiller, server_room])
     expect run_on_rows("--on 2027-03-04", rows).stdout == """
       Standing on 2027-03-04
 
@@ -621,7 +638,7 @@ test "the last follow-up date and the time for a recharge move too" with scenari
     2026-04-13,server-room,added,100
     """
   with_tool(() => {
-    write_file("firm", two_circuits)
+    write_firm([roof_chiller, server_room])
     expect run_on_rows("--on 2026-05-10", rows).stdout == """
       Standing on 2026-05-10
 
@@ -660,7 +677,7 @@ test "a shut-down circuit may be retired, and two shutdowns add up" with scenari
     2026-04-10,server-room,added,12000
     """
   with_tool(() => {
-    write_file("firm", two_circuits)
+    write_firm([roof_chiller, server_room])
     expect run_on_rows("--on 2026-05-01", rows).stdout == """
       Standing on 2026-05-01
 
@@ -682,15 +699,6 @@ test "a shut-down circuit may be retired, and two shutdowns add up" with scenari
   })
 }
 
-// Gives the example's policy to other circuits, which all have this capacity.
-fn write_firm(capacity: Int, names: [Str]) {
-  policy = example_firm.cut_text(`"circuits"`).0
-  equipment = names.map(
-    name => "\{\"name\":\"{name}\",\"capacity_grams\":{capacity},\"since\":\"2026-02-01\"}"
-  )
-  write_file("firm", "{policy}\"circuits\":[{equipment.join(",")}]}")
-}
-
 test "the top-up amount goes by each circuit's own limit, and that day's entries" with scenarios {
   rows = """
     2026-03-10,roof-chiller,added,1500
@@ -698,7 +706,7 @@ test "the top-up amount goes by each circuit's own limit, and that day's entries
     2026-06-02,roof-chiller,added,1000
     """
   with_tool(() => {
-    write_file("firm", example_firm.replace("25000", "12345").replace(": 20 ", ": 7.25 "))
+    write_firm([roof_chiller, server_room, circuit("cold-store", 12_345, limit: 7.25)])
     expect run_on_rows("--on 2026-06-01", rows).stdout == """
       Standing on 2026-06-01
       Not counted: 1 later entry in the log
@@ -743,7 +751,7 @@ test "a circuit at its limit has room for no gas, and one under repair has no to
     2026-05-20,failed,inspection_failed,
     """
   with_tool(() => {
-    write_firm(40_000, ["at-limit", "one-under", "one-over", "failed"])
+    write_firm(["at-limit", "one-under", "one-over", "failed"].map(name => circuit(name, 40_000)))
     expect run_on_rows("--on 2026-06-01", rows).stdout == """
       Standing on 2026-06-01
 
@@ -791,7 +799,7 @@ test "leakage stops lowering the top-up amount after 365 days" with scenarios {
     2026-03-11,a-day-later,added,3000
     """
   with_tool(() => {
-    write_firm(40_000, ["a-year-ago", "a-day-later"])
+    write_firm(["a-year-ago", "a-day-later"].map(name => circuit(name, 40_000)))
     expect run_on_rows("--on 2027-03-10", rows).stdout == """
       Standing on 2027-03-10
 
@@ -827,7 +835,7 @@ test "the top-up amount includes gas that's waiting to go back, up to the capaci
     2026-05-01,emptied,shut_down,
     """
   with_tool(() => {
-    write_firm(40_000, ["serviced", "overcharged", "emptied"])
+    write_firm(["serviced", "overcharged", "emptied"].map(name => circuit(name, 40_000)))
     expect run_on_rows("--on 2026-06-01", rows).stdout == """
       Standing on 2026-06-01
 
@@ -879,7 +887,7 @@ test "the top-up amount goes by the rate since repair" with scenarios {
     2026-03-05,never-over,follow_up_passed,
     """
   with_tool(() => {
-    write_firm(40_000, ["was-over", "never-over"])
+    write_firm(["was-over", "never-over"].map(name => circuit(name, 40_000)))
     expect run_on_rows("--on 2026-06-01", rows).stdout == """
       Standing on 2026-06-01
 
@@ -934,7 +942,7 @@ test "the top-up amount keeps to the chronic rate, until the circuit has to be r
     2026-04-05,to-replace,follow_up_passed,
     """
   with_tool(() => {
-    write_firm(10_000, ["near-chronic", "at-chronic", "to-replace"])
+    write_firm(["near-chronic", "at-chronic", "to-replace"].map(name => circuit(name, 10_000)))
     expect run_on_rows("--on 2026-06-01", rows).stdout == """
       Standing on 2026-06-01
 
@@ -1199,7 +1207,7 @@ test "a circuit can hold a quarter more than its capacity, which its rates still
     2026-03-01,cold-store,added,100
     """
   with_tool(() => {
-    write_file("firm", example_firm.replace("25000", "25003"))
+    write_firm([roof_chiller, server_room, odd_cold_store])
     expect run_on_rows("--on 2026-03-02", rows).stdout == """
       Standing on 2026-03-02
 
@@ -1242,7 +1250,7 @@ test "a gram more than that can't be waiting to go back" with scenarios {
     2026-03-01,cold-store,recovered,1
     """
   with_tool(() => {
-    write_file("firm", example_firm.replace("25000", "25003"))
+    write_firm([roof_chiller, server_room, odd_cold_store])
     expect run_on_rows("--on 2026-03-02", rows) == failure(
       1,
       "log: line 4: cold-store: more gas was recovered than the 0 g that the circuit could hold",
