@@ -1,15 +1,13 @@
 // These tests run the real main on a simulated machine.
-import time
 import server/scenarios { CommandResult, run_command, start_command, write_file }
+import ./cases/command { circuit, roof_chiller, server_room }
 import ./fleet { Equipment }
-import ./policy { Limit }
-import ./units { Grams }
 
-const example_firm: Str = embed "../example/firm.json"
+pub const example_firm: Str = embed "../example/firm.json"
 const example_log: Str = embed "../example/log.csv"
 const example_standing: Str = embed "../example/standing.txt"
 
-fn with_tool(scene: fn()) {
+pub fn with_tool(scene: fn()) {
   scenarios.run(
     main,
     autostart: false,
@@ -159,14 +157,6 @@ test "output that's lost exits with 3" with scenarios {
   })
 }
 
-fn circuit(name: Str, capacity_grams: Grams, limit: Limit? = none) -> Equipment {
-  since = time.Date { year: 2026, month: 2, day: 1 }
-  Equipment { name, capacity_grams, since, leak_limit_percent: limit }
-}
-
-const roof_chiller = circuit("roof-chiller", 40_000)
-const server_room = circuit("server-room", 12_000)
-
 // A quarter of this capacity isn't whole grams, so the most that it holds is 31,253 g.
 const odd_cold_store = circuit("cold-store", 25_003, limit: 20)
 
@@ -179,160 +169,6 @@ fn write_firm(circuits: [Equipment]) {
 fn run_on_rows(options: Str, rows: Str) -> CommandResult {
   write_file("log", "date,circuit,event,grams\n{rows}\n")
   run_command("firm log {options}")
-}
-
-// The repair's deadline is March 31, so the test on April 10 is the first that's late.
-const retested_rows = """
-  2026-03-01,roof-chiller,added,5000
-  2026-03-31,roof-chiller,repaired,
-  2026-03-31,roof-chiller,initial_passed,
-  2026-04-10,roof-chiller,repaired,
-  2026-04-10,roof-chiller,initial_passed,
-  2026-04-20,roof-chiller,repaired,
-  2026-04-20,roof-chiller,initial_passed,
-  2026-04-20,roof-chiller,added,1000
-  """
-
-test "a second late initial test doesn't put off the follow-up test" with scenarios {
-  with_tool(() => {
-    expect run_on_rows("--on 2026-04-21 --circuit roof-chiller", retested_rows).stdout == """
-      Standing on 2026-04-21
-
-      roof-chiller
-        Refill      refused: its repair is overdue
-        Leak rate   15.00% a year (6,000 g), limit 10.00%
-        Owed        follow-up test, OVERDUE, was due 2026-04-20 (opened 2026-03-01)
-        Inspection  due 2026-05-30
-        Schedule    extra, until a quiet period after the repair closes
-        Outlook     keep
-
-      """
-  })
-}
-
-test "tests after the last follow-up date allow no refill, but close the repair" with scenarios {
-  rows = """
-    {retested_rows}
-    2026-05-10,roof-chiller,repaired,
-    2026-05-10,roof-chiller,initial_passed,
-    2026-05-10,roof-chiller,added,3000
-    2026-05-12,roof-chiller,follow_up_passed,
-    """
-  with_tool(() => {
-    expect run_on_rows("--on 2026-05-12 --circuit roof-chiller", rows).stdout == """
-      Standing on 2026-05-12
-
-      roof-chiller
-        Refill      allowed
-        Leak rate   22.50% a year (9,000 g), 0.00% since repair, limit 10.00%
-        Top-up      up to 4,000 g may be added today without starting a repair or a replacement
-        Owed        no repair or test
-        Inspection  due 2026-05-30
-        Schedule    extra, until an inspection passes on or after 2027-05-12
-        Outlook     keep
-        Lapse       2026-05-10: 3,000 g added although refills were refused (its repair is overdue)
-
-      """
-  })
-}
-
-test "old work doesn't answer a new leak" with scenarios {
-  rows = """
-    2026-03-01,roof-chiller,repaired,
-    2026-03-01,roof-chiller,initial_passed,
-    2026-11-02,roof-chiller,added,20000
-    2026-11-02,roof-chiller,follow_up_passed,
-    """
-  with_tool(() => {
-    expect run_on_rows("--on 2026-11-02 --circuit roof-chiller", rows).stdout == """
-      Standing on 2026-11-02
-
-      roof-chiller
-        Refill      refused: its repair is overdue
-        Leak rate   50.00% a year (20,000 g), limit 10.00%
-        Owed        repair and initial test, OVERDUE, was due 2026-03-11 (opened 2026-03-01)
-        Inspection  due 2027-01-31
-        Schedule    extra, until a quiet period after the repair closes
-        Outlook     keep
-        Lapse       2026-11-02: 20,000 g added although refills were refused (its repair is overdue)
-        Lapse       2026-11-02: follow-up test didn't count, as it wasn't the step owed
-
-      """
-  })
-}
-
-test "a top-up calls for new work only if it's both late and over the limit" with scenarios {
-  rows = """
-    2026-03-01,roof-chiller,repaired,
-    2026-03-01,roof-chiller,initial_passed,
-    2026-03-11,roof-chiller,added,5000
-    2026-03-01,server-room,repaired,
-    2026-03-01,server-room,initial_passed,
-    2026-03-12,server-room,added,1200
-    2026-03-01,cold-store,repaired,
-    2026-03-01,cold-store,initial_passed,
-    2026-03-12,cold-store,added,5001
-    """
-  with_tool(() => {
-    expect run_on_rows("--on 2026-03-12", rows).stdout == """
-      Standing on 2026-03-12
-
-      roof-chiller
-        Refill      refused: its repair is overdue
-        Leak rate   12.50% a year (5,000 g), limit 10.00%
-        Owed        follow-up test, OVERDUE, was due 2026-03-11 (opened 2026-03-01)
-        Inspection  due 2026-06-09
-        Schedule    extra, until a quiet period after the repair closes
-        Outlook     keep
-
-      server-room
-        Refill      refused: its repair is overdue
-        Leak rate   10.00% a year (1,200 g), limit 10.00%
-        Owed        follow-up test, OVERDUE, was due 2026-03-11 (opened 2026-03-01)
-        Inspection  due 2027-02-01
-        Schedule    normal
-        Outlook     keep
-        Lapse       2026-03-12: 1,200 g added although refills were refused (its repair is overdue)
-
-      cold-store
-        Refill      refused: its repair is overdue
-        Leak rate   20.01% a year (5,001 g), limit 20.00%
-        Owed        repair and initial test, OVERDUE, was due 2026-03-11 (opened 2026-03-01)
-        Inspection  due 2026-06-10
-        Schedule    extra, until a quiet period after the repair closes
-        Outlook     keep
-        Lapse       2026-03-12: 5,001 g added although refills were refused (its repair is overdue)
-
-      """
-  })
-}
-
-test "a missed follow-up date stays the deadline, so the next initial test is late" with scenarios {
-  rows = """
-    2026-03-01,roof-chiller,repaired,
-    2026-03-01,roof-chiller,initial_passed,
-    2026-03-15,roof-chiller,added,5000
-    2026-03-16,roof-chiller,repaired,
-    2026-03-16,roof-chiller,initial_passed,
-    2026-03-20,roof-chiller,follow_up_failed,
-    2026-03-24,roof-chiller,repaired,
-    2026-03-24,roof-chiller,initial_passed,
-    """
-  with_tool(() => {
-    expect run_on_rows("--on 2026-03-25 --circuit roof-chiller", rows).stdout == """
-      Standing on 2026-03-25
-
-      roof-chiller
-        Refill      allowed
-        Leak rate   12.50% a year (5,000 g), limit 10.00%
-        Owed        follow-up test, due 2026-03-26 (opened 2026-03-01)
-        Inspection  due 2026-06-13
-        Schedule    extra, until a quiet period after the repair closes
-        Outlook     keep
-        Lapse       2026-03-15: 5,000 g added although refills were refused (its repair is overdue)
-
-      """
-  })
 }
 
 test "an overcharge that's written off hides no leakage, and takes no room" with scenarios {
@@ -1061,69 +897,6 @@ test "a note of two lines is read, even if it has a date and an event" with scen
         Inspection  due 2027-02-01
         Schedule    normal
         Outlook     keep
-
-      """
-  })
-}
-
-test "a follow-up test or an inspection doesn't count while most of the gas is out" with scenarios {
-  rows = """
-    2026-03-01,roof-chiller,added,5000
-    2026-03-02,roof-chiller,recovered,38000
-    2026-03-02,roof-chiller,repaired,
-    2026-03-02,roof-chiller,initial_passed,
-    2026-03-03,roof-chiller,follow_up_passed,
-    2026-03-01,server-room,added,1500
-    2026-03-02,server-room,recovered,6001
-    2026-03-02,server-room,repaired,
-    2026-03-02,server-room,initial_passed,
-    2026-03-03,server-room,follow_up_passed,
-    2026-03-04,server-room,added,1
-    2026-03-04,server-room,follow_up_passed,
-    2026-03-02,cold-store,recovered,24000
-    2026-03-02,cold-store,shut_down,
-    2026-03-03,cold-store,inspection_passed,
-    2026-03-05,cold-store,added,1
-    2026-03-05,cold-store,inspection_passed,
-    2026-03-06,cold-store,follow_up_passed,
-    """
-  with_tool(() => {
-    expect run_on_rows("--on 2026-03-08", rows).stdout == """
-      Standing on 2026-03-08
-
-      roof-chiller
-        Refill      allowed
-        Leak rate   12.50% a year (5,000 g), limit 10.00%
-        Recovered   38,000 g hasn't been put back
-        Owed        follow-up test, due 2026-03-12 (opened 2026-03-01)
-        Inspection  due 2026-05-30
-        Schedule    extra, until a quiet period after the repair closes
-        Outlook     keep
-        Lapse       2026-03-03: follow-up test didn't count, as most of the gas was out
-
-      server-room
-        Refill      allowed
-        Leak rate   12.50% a year (1,500 g), 0.00% since repair, limit 10.00%
-        Recovered   6,000 g hasn't been put back
-        Top-up      up to 7,200 g may be added today without starting a repair or a replacement
-        Owed        no repair or test
-        Inspection  due 2026-05-30
-        Schedule    extra, until an inspection passes on or after 2027-03-04
-        Outlook     keep
-        Lapse       2026-03-03: follow-up test didn't count, as most of the gas was out
-
-      cold-store
-        Refill      allowed
-        Leak rate   0.00% a year (0 g), limit 20.00%
-        Recovered   23,999 g hasn't been put back
-        Top-up      up to 25,000 g may be added today without starting a repair or a replacement
-        Owed        no repair or test
-        Inspection  due 2027-02-03
-        Schedule    normal
-        Outlook     keep
-        Lapse       2026-03-03: inspection didn't count, as the circuit was shut down
-        Lapse       2026-03-05: inspection didn't count, as most of the gas was out
-        Lapse       2026-03-06: follow-up test didn't count, as most of the gas was out
 
       """
   })
