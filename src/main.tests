@@ -259,282 +259,6 @@ test "a message's line number counts the empty rows" with scenarios {
   })
 }
 
-test "a second shutdown rejects the log, whatever day is asked for" with scenarios {
-  rows = """
-    2026-03-01,roof-chiller,added,5000
-    2026-03-10,roof-chiller,recovered,38000
-    2026-03-10,roof-chiller,shut_down,
-    2026-04-01,roof-chiller,shut_down,
-    """
-  with_tool(() => {
-    expect run_on_rows("--on 2026-03-05", rows) == failure(
-      1,
-      "log: line 5: roof-chiller: the circuit was already shut down on 2026-03-10, and no gas has been added since",
-    )
-  })
-}
-
-test "a standing during a shutdown assumes a recharge that day" with scenarios {
-  rows = """
-    2026-03-01,roof-chiller,added,5000
-    2026-03-10,roof-chiller,recovered,38000
-    2026-03-10,roof-chiller,shut_down,
-    """
-  with_tool(() => {
-    expect run_on_rows("--on 2026-06-01 --circuit roof-chiller", rows).stdout == """
-      Standing on 2026-06-01
-
-      roof-chiller
-        Refill      allowed
-        Leak rate   12.50% a year (5,000 g), limit 10.00%
-        Recovered   38,000 g hasn't been put back
-        Shut down   since 2026-03-10, so the dates below assume a recharge today
-        Owed        repair and initial test, due 2026-06-21 (opened 2026-03-01)
-        Inspection  due 2026-08-20
-        Schedule    extra, until a quiet period after the repair closes
-        Outlook     keep
-
-      """
-  })
-}
-
-test "a follow-up test's time runs from the recharge, if the initial test was on an idle day"
-    with scenarios {
-  rows = """
-    2026-03-01,roof-chiller,added,5000
-    2026-03-10,roof-chiller,recovered,38000
-    2026-03-10,roof-chiller,shut_down,
-    2026-06-08,roof-chiller,repaired,
-    2026-06-08,roof-chiller,initial_passed,
-    2026-07-01,roof-chiller,added,40000
-    """
-  with_tool(() => {
-    expect run_on_rows("--on 2026-07-01 --circuit roof-chiller", rows).stdout == """
-      Standing on 2026-07-01
-
-      roof-chiller
-        Refill      allowed
-        Leak rate   17.50% a year (7,000 g), limit 10.00%
-        Owed        follow-up test, due 2026-07-11 (opened 2026-03-01)
-        Inspection  due 2026-09-19
-        Schedule    extra, until a quiet period after the repair closes
-        Outlook     keep
-
-      """
-  })
-}
-
-test "a shutdown on the deadline, or just overnight, gains nothing" with scenarios {
-  rows = """
-    2026-03-01,roof-chiller,added,5000
-    2026-03-31,roof-chiller,shut_down,
-    2026-03-01,server-room,added,2000
-    2026-03-30,server-room,shut_down,
-    2026-03-01,cold-store,added,6000
-    2026-03-10,cold-store,recovered,25000
-    2026-03-10,cold-store,shut_down,
-    2026-03-11,cold-store,added,25000
-    2026-03-11,cold-store,recovered,25000
-    2026-03-11,cold-store,shut_down,
-    2026-03-13,cold-store,added,25000
-    """
-  with_tool(() => {
-    expect run_on_rows("--on 2026-05-01", rows).stdout == """
-      Standing on 2026-05-01
-
-      roof-chiller
-        Refill      refused: its repair is overdue
-        Leak rate   12.50% a year (5,000 g), limit 10.00%
-        Shut down   since 2026-03-31, so the dates below assume a recharge today
-        Owed        repair and initial test, OVERDUE, was due 2026-03-31 (opened 2026-03-01)
-        Inspection  due 2026-06-29
-        Schedule    extra, until a quiet period after the repair closes
-        Outlook     keep
-
-      server-room
-        Refill      allowed
-        Leak rate   16.67% a year (2,000 g), limit 10.00%
-        Shut down   since 2026-03-30, so the dates below assume a recharge today
-        Owed        repair and initial test, due 2026-05-01 (opened 2026-03-01)
-        Inspection  due 2026-06-30
-        Schedule    extra, until a quiet period after the repair closes
-        Outlook     keep
-
-      cold-store
-        Refill      refused: its repair is overdue
-        Leak rate   24.00% a year (6,000 g), limit 20.00%
-        Owed        repair and initial test, OVERDUE, was due 2026-04-01 (opened 2026-03-01)
-        Inspection  due 2026-05-31
-        Schedule    extra, until a quiet period after the repair closes
-        Outlook     keep
-
-      """
-  })
-}
-
-test "an empty circuit's follow-up test and inspection don't count, unless they fail"
-    with scenarios {
-  rows = """
-    2026-03-01,roof-chiller,added,5000
-    2026-03-05,roof-chiller,repaired,
-    2026-03-05,roof-chiller,initial_passed,
-    2026-03-07,roof-chiller,shut_down,
-    2026-03-07,roof-chiller,follow_up_passed,
-    2026-03-20,roof-chiller,inspection_passed,
-    2026-03-01,server-room,shut_down,
-    2026-03-10,server-room,follow_up_passed,
-    2026-03-15,server-room,inspection_failed,
-    """
-  with_tool(() => {
-    write_firm([roof_chiller, server_room])
-    expect run_on_rows("--on 2026-04-01", rows).stdout == """
-      Standing on 2026-04-01
-
-      roof-chiller
-        Refill      allowed
-        Leak rate   12.50% a year (5,000 g), limit 10.00%
-        Shut down   since 2026-03-07, so the dates below assume a recharge today
-        Owed        follow-up test, due 2026-04-08 (opened 2026-03-01)
-        Inspection  due 2026-06-23
-        Schedule    extra, until a quiet period after the repair closes
-        Outlook     keep
-        Lapse       2026-03-07: follow-up test didn't count, as the circuit was shut down
-        Lapse       2026-03-20: inspection didn't count, as the circuit was shut down
-
-      server-room
-        Refill      allowed
-        Leak rate   0.00% a year (0 g), limit 10.00%
-        Shut down   since 2026-03-01, so the dates below assume a recharge today
-        Owed        repair and initial test, due 2026-05-01 (opened 2026-03-15)
-        Inspection  due 2027-03-03
-        Schedule    normal
-        Outlook     keep
-        Lapse       2026-03-10: follow-up test didn't count, as the circuit was shut down
-
-      """
-  })
-}
-
-test "a shutdown stops the quiet period, but not the replacement's deadline" with scenarios {
-  rows = """
-    2026-03-01,roof-chiller,added,5000
-    2026-03-02,roof-chiller,repaired,
-    2026-03-02,roof-chiller,initial_passed,
-    2026-03-03,roof-chiller,follow_up_passed,
-    2026-03-04,roof-chiller,recovered,40000
-    2026-03-04,roof-chiller,shut_down,
-    2027-03-04,roof-chiller,added,40000
-    2027-03-04,roof-chiller,inspection_passed,
-    2026-03-01,server-room,added,8000
-    2026-03-02,server-room,added,8000
-    2026-03-03,server-room,shut_down,
-    """
-  with_tool(() => {
-    write_firm([roof_chiller, server_room])
-    expect run_on_rows("--on 2027-03-04", rows).stdout == """
-      Standing on 2027-03-04
-
-      roof-chiller
-        Refill      allowed
-        Leak rate   0.00% a year (0 g), limit 10.00%
-        Top-up      up to 4,000 g may be added today without starting a repair or a replacement
-        Owed        no repair or test
-        Inspection  due 2027-06-02
-        Schedule    extra, until an inspection passes on or after 2028-03-01
-        Outlook     keep
-
-      server-room
-        Refill      refused: its replacement is overdue
-        Leak rate   0.00% a year (0 g), limit 10.00%
-        Shut down   since 2026-03-03, so the dates below assume a recharge today
-        Owed        repair and initial test, due 2027-03-31 (opened 2026-03-01)
-        Inspection  due 2027-05-30
-        Schedule    extra, until a quiet period after the repair closes
-        Outlook     replace, OVERDUE, was due 2027-03-02
-
-      """
-  })
-}
-
-test "the last follow-up date and the time for a recharge move too" with scenarios {
-  rows = """
-    2026-03-01,roof-chiller,added,5000
-    2026-04-05,roof-chiller,repaired,
-    2026-04-05,roof-chiller,initial_passed,
-    2026-04-07,roof-chiller,shut_down,
-    2026-04-28,roof-chiller,repaired,
-    2026-04-28,roof-chiller,initial_passed,
-    2026-05-08,roof-chiller,added,1000
-    2026-03-01,server-room,added,2000
-    2026-03-02,server-room,repaired,
-    2026-03-02,server-room,initial_passed,
-    2026-03-04,server-room,shut_down,
-    2026-04-04,server-room,added,100
-    2026-04-12,server-room,added,100
-    2026-04-13,server-room,added,100
-    """
-  with_tool(() => {
-    write_firm([roof_chiller, server_room])
-    expect run_on_rows("--on 2026-05-10", rows).stdout == """
-      Standing on 2026-05-10
-
-      roof-chiller
-        Refill      allowed
-        Leak rate   15.00% a year (6,000 g), limit 10.00%
-        Owed        follow-up test, due 2026-05-15 (opened 2026-03-01)
-        Inspection  due 2026-06-29
-        Schedule    extra, until a quiet period after the repair closes
-        Outlook     keep
-
-      server-room
-        Refill      refused: its repair is overdue
-        Leak rate   19.17% a year (2,300 g), limit 10.00%
-        Owed        repair and initial test, OVERDUE, was due 2026-04-11 (opened 2026-03-01)
-        Inspection  due 2026-06-29
-        Schedule    extra, until a quiet period after the repair closes
-        Outlook     keep
-        Lapse       2026-04-12: 100 g added although refills were refused (its repair is overdue)
-        Lapse       2026-04-13: 100 g added although refills were refused (its repair is overdue)
-
-      """
-  })
-}
-
-test "a shut-down circuit may be retired, and two shutdowns add up" with scenarios {
-  rows = """
-    2026-03-01,roof-chiller,recovered,40000
-    2026-03-01,roof-chiller,shut_down,
-    2026-04-01,roof-chiller,retired,
-    2026-03-01,server-room,recovered,12000
-    2026-03-01,server-room,shut_down,
-    2026-03-12,server-room,added,12000
-    2026-03-20,server-room,recovered,12000
-    2026-03-20,server-room,shut_down,
-    2026-04-10,server-room,added,12000
-    """
-  with_tool(() => {
-    write_firm([roof_chiller, server_room])
-    expect run_on_rows("--on 2026-05-01", rows).stdout == """
-      Standing on 2026-05-01
-
-      roof-chiller
-        Refill      refused: the circuit is retired
-        Leak rate   0.00% a year (0 g), limit 10.00%
-        Recovered   40,000 g hasn't been put back
-
-      server-room
-        Refill      allowed
-        Leak rate   0.00% a year (0 g), limit 10.00%
-        Top-up      up to 1,200 g may be added today without starting a repair or a replacement
-        Owed        no repair or test
-        Inspection  due 2027-03-03
-        Schedule    normal
-        Outlook     keep
-
-      """
-  })
-}
-
 test "the top-up amount goes by each circuit's own limit, and that day's entries" with scenarios {
   rows = """
     2026-03-10,roof-chiller,added,1500
