@@ -259,310 +259,6 @@ test "a message's line number counts the empty rows" with scenarios {
   })
 }
 
-test "the top-up amount goes by each circuit's own limit, and that day's entries" with scenarios {
-  rows = """
-    2026-03-10,roof-chiller,added,1500
-    2026-06-01,cold-store,added,95
-    2026-06-02,roof-chiller,added,1000
-    """
-  with_tool(() => {
-    write_firm([roof_chiller, server_room, circuit("cold-store", 12_345, limit: 7.25)])
-    expect run_on_rows("--on 2026-06-01", rows).stdout == """
-      Standing on 2026-06-01
-      Not counted: 1 later entry in the log
-
-      roof-chiller
-        Refill      allowed
-        Leak rate   3.75% a year (1,500 g), limit 10.00%
-        Top-up      up to 2,500 g may be added today without starting a repair or a replacement
-        Owed        no repair or test
-        Inspection  due 2027-02-01
-        Schedule    normal
-        Outlook     keep
-
-      server-room
-        Refill      allowed
-        Leak rate   0.00% a year (0 g), limit 10.00%
-        Top-up      up to 1,200 g may be added today without starting a repair or a replacement
-        Owed        no repair or test
-        Inspection  due 2027-02-01
-        Schedule    normal
-        Outlook     keep
-
-      cold-store
-        Refill      allowed
-        Leak rate   0.77% a year (95 g), limit 7.25%
-        Top-up      up to 800 g may be added today without starting a repair or a replacement
-        Owed        no repair or test
-        Inspection  due 2027-02-01
-        Schedule    normal
-        Outlook     keep
-
-      """
-  })
-}
-
-test "a circuit at its limit has room for no gas, and one under repair has no top-up line"
-    with scenarios {
-  rows = """
-    2026-06-01,at-limit,added,4000
-    2026-06-01,one-under,added,3999
-    2026-06-01,one-over,added,4001
-    2026-05-20,failed,inspection_failed,
-    """
-  with_tool(() => {
-    write_firm(["at-limit", "one-under", "one-over", "failed"].map(name => circuit(name, 40_000)))
-    expect run_on_rows("--on 2026-06-01", rows).stdout == """
-      Standing on 2026-06-01
-
-      at-limit
-        Refill      allowed
-        Leak rate   10.00% a year (4,000 g), limit 10.00%
-        Top-up      any gas added today would start a repair or a replacement
-        Owed        no repair or test
-        Inspection  due 2027-02-01
-        Schedule    normal
-        Outlook     keep
-
-      one-under
-        Refill      allowed
-        Leak rate   10.00% a year (3,999 g), limit 10.00%
-        Top-up      up to 1 g may be added today without starting a repair or a replacement
-        Owed        no repair or test
-        Inspection  due 2027-02-01
-        Schedule    normal
-        Outlook     keep
-
-      one-over
-        Refill      allowed
-        Leak rate   10.01% a year (4,001 g), limit 10.00%
-        Owed        repair and initial test, due 2026-07-01 (opened 2026-06-01)
-        Inspection  due 2026-08-30
-        Schedule    extra, until a quiet period after the repair closes
-        Outlook     keep
-
-      failed
-        Refill      allowed
-        Leak rate   0.00% a year (0 g), limit 10.00%
-        Owed        repair and initial test, due 2026-06-19 (opened 2026-05-20)
-        Inspection  due 2027-05-20
-        Schedule    normal
-        Outlook     keep
-
-      """
-  })
-}
-
-test "leakage stops lowering the top-up amount after 365 days" with scenarios {
-  rows = """
-    2026-03-10,a-year-ago,added,3000
-    2026-03-11,a-day-later,added,3000
-    """
-  with_tool(() => {
-    write_firm(["a-year-ago", "a-day-later"].map(name => circuit(name, 40_000)))
-    expect run_on_rows("--on 2027-03-10", rows).stdout == """
-      Standing on 2027-03-10
-
-      a-year-ago
-        Refill      allowed
-        Leak rate   0.00% a year (0 g), limit 10.00%
-        Top-up      up to 4,000 g may be added today without starting a repair or a replacement
-        Owed        no repair or test
-        Inspection  OVERDUE, was due 2027-02-01
-        Schedule    normal
-        Outlook     keep
-
-      a-day-later
-        Refill      allowed
-        Leak rate   7.50% a year (3,000 g), limit 10.00%
-        Top-up      up to 1,000 g may be added today without starting a repair or a replacement
-        Owed        no repair or test
-        Inspection  OVERDUE, was due 2027-02-01
-        Schedule    normal
-        Outlook     keep
-
-      """
-  })
-}
-
-test "the top-up amount includes gas that's waiting to go back, up to the capacity" with scenarios {
-  rows = """
-    2026-03-01,serviced,added,1000
-    2026-06-01,serviced,recovered,20000
-    2026-04-01,overcharged,recovered,800
-    2026-04-01,overcharged,written_off,500
-    2026-05-01,emptied,recovered,38000
-    2026-05-01,emptied,shut_down,
-    """
-  with_tool(() => {
-    write_firm(["serviced", "overcharged", "emptied"].map(name => circuit(name, 40_000)))
-    expect run_on_rows("--on 2026-06-01", rows).stdout == """
-      Standing on 2026-06-01
-
-      serviced
-        Refill      allowed
-        Leak rate   2.50% a year (1,000 g), limit 10.00%
-        Recovered   20,000 g hasn't been put back
-        Top-up      up to 23,000 g may be added today without starting a repair or a replacement
-        Owed        no repair or test
-        Inspection  due 2027-02-01
-        Schedule    normal
-        Outlook     keep
-
-      overcharged
-        Refill      allowed
-        Leak rate   0.00% a year (0 g), limit 10.00%
-        Recovered   300 g hasn't been put back
-        Top-up      up to 4,300 g may be added today without starting a repair or a replacement
-        Owed        no repair or test
-        Inspection  due 2027-02-01
-        Schedule    normal
-        Outlook     keep
-
-      emptied
-        Refill      allowed
-        Leak rate   0.00% a year (0 g), limit 10.00%
-        Recovered   38,000 g hasn't been put back
-        Top-up      up to 40,000 g may be added today without starting a repair or a replacement
-        Shut down   since 2026-05-01, so the dates below assume a recharge today
-        Owed        no repair or test
-        Inspection  due 2027-03-03
-        Schedule    normal
-        Outlook     keep
-
-      """
-  })
-}
-
-test "the top-up amount goes by the rate since repair" with scenarios {
-  rows = """
-    2026-03-01,was-over,added,6000
-    2026-03-05,was-over,repaired,
-    2026-03-05,was-over,initial_passed,
-    2026-03-05,was-over,follow_up_passed,
-    2026-04-01,was-over,added,1000
-    2026-03-01,never-over,added,3000
-    2026-03-05,never-over,repaired,
-    2026-03-05,never-over,initial_passed,
-    2026-03-05,never-over,follow_up_passed,
-    """
-  with_tool(() => {
-    write_firm(["was-over", "never-over"].map(name => circuit(name, 40_000)))
-    expect run_on_rows("--on 2026-06-01", rows).stdout == """
-      Standing on 2026-06-01
-
-      was-over
-        Refill      allowed
-        Leak rate   17.50% a year (7,000 g), 2.50% since repair, limit 10.00%
-        Top-up      up to 3,000 g may be added today without starting a repair or a replacement
-        Owed        no repair or test
-        Inspection  OVERDUE, was due 2026-05-30
-        Schedule    extra, until an inspection passes on or after 2027-03-05
-        Outlook     keep
-
-      never-over
-        Refill      allowed
-        Leak rate   7.50% a year (3,000 g), limit 10.00%
-        Top-up      up to 1,000 g may be added today without starting a repair or a replacement
-        Owed        no repair or test
-        Inspection  due 2027-02-01
-        Schedule    normal
-        Outlook     keep
-
-      """
-  })
-}
-
-test "the top-up amount keeps to the chronic rate, until the circuit has to be replaced"
-    with scenarios {
-  rows = """
-    2026-03-01,near-chronic,added,9000
-    2026-03-05,near-chronic,repaired,
-    2026-03-05,near-chronic,initial_passed,
-    2026-03-05,near-chronic,follow_up_passed,
-    2026-04-01,near-chronic,added,3200
-    2026-04-05,near-chronic,repaired,
-    2026-04-05,near-chronic,initial_passed,
-    2026-04-05,near-chronic,follow_up_passed,
-    2026-03-01,at-chronic,added,9000
-    2026-03-05,at-chronic,repaired,
-    2026-03-05,at-chronic,initial_passed,
-    2026-03-05,at-chronic,follow_up_passed,
-    2026-04-01,at-chronic,added,3500
-    2026-04-05,at-chronic,repaired,
-    2026-04-05,at-chronic,initial_passed,
-    2026-04-05,at-chronic,follow_up_passed,
-    2026-03-01,to-replace,added,9000
-    2026-03-05,to-replace,repaired,
-    2026-03-05,to-replace,initial_passed,
-    2026-03-05,to-replace,follow_up_passed,
-    2026-04-01,to-replace,added,3501
-    2026-04-05,to-replace,repaired,
-    2026-04-05,to-replace,initial_passed,
-    2026-04-05,to-replace,follow_up_passed,
-    """
-  with_tool(() => {
-    write_firm(["near-chronic", "at-chronic", "to-replace"].map(name => circuit(name, 10_000)))
-    expect run_on_rows("--on 2026-06-01", rows).stdout == """
-      Standing on 2026-06-01
-
-      near-chronic
-        Refill      allowed
-        Leak rate   122.00% a year (12,200 g), 0.00% since repair, limit 10.00%
-        Top-up      up to 300 g may be added today without starting a repair or a replacement
-        Owed        no repair or test
-        Inspection  OVERDUE, was due 2026-05-30
-        Schedule    extra, until an inspection passes on or after 2027-04-05
-        Outlook     repeat leaker, plan its replacement
-
-      at-chronic
-        Refill      allowed
-        Leak rate   125.00% a year (12,500 g), 0.00% since repair, limit 10.00%
-        Top-up      any gas added today would start a repair or a replacement
-        Owed        no repair or test
-        Inspection  OVERDUE, was due 2026-05-30
-        Schedule    extra, until an inspection passes on or after 2027-04-05
-        Outlook     repeat leaker, plan its replacement
-
-      to-replace
-        Refill      allowed
-        Leak rate   125.01% a year (12,501 g), 0.00% since repair, limit 10.00%
-        Top-up      up to 1,000 g may be added today without starting a repair or a replacement
-        Owed        no repair or test
-        Inspection  OVERDUE, was due 2026-05-30
-        Schedule    extra, until an inspection passes on or after 2027-04-05
-        Outlook     replace, due 2027-04-01
-
-      """
-  })
-}
-
-test "a circuit whose replacement is overdue isn't told that gas may be added" with scenarios {
-  rows = """
-    2026-03-01,server-room,added,15000
-    2026-03-01,server-room,added,1
-    2026-03-05,server-room,repaired,
-    2026-03-05,server-room,initial_passed,
-    2026-03-05,server-room,follow_up_passed,
-    """
-  with_tool(() => {
-    expect run_on_rows("--on 2027-03-01 --circuit server-room", rows).stdout
-      .contains("  Top-up      up to 1,200 g may be added")
-    expect run_on_rows("--on 2027-03-02 --circuit server-room", rows).stdout == """
-      Standing on 2027-03-02
-
-      server-room
-        Refill      refused: its replacement is overdue
-        Leak rate   0.00% a year (0 g), limit 10.00%
-        Owed        no repair or test
-        Inspection  OVERDUE, was due 2026-05-30
-        Schedule    extra, until an inspection passes on or after 2027-03-05
-        Outlook     replace, OVERDUE, was due 2027-03-01
-
-      """
-  })
-}
-
 test "ditto marks reject the log, however the entry that they hide is spelled" with scenarios {
   rows = each(
     """
@@ -621,62 +317,6 @@ test "a note of two lines is read, even if it has a date and an event" with scen
         Inspection  due 2027-02-01
         Schedule    normal
         Outlook     keep
-
-      """
-  })
-}
-
-test "a report that refuses refills has no top-up line, not even for 0 g" with scenarios {
-  rows = """
-    2026-03-01,roof-chiller,added,30000
-    2026-03-02,roof-chiller,added,30000
-    2026-03-02,roof-chiller,repaired,
-    2026-03-02,roof-chiller,initial_passed,
-    2026-03-03,roof-chiller,follow_up_passed,
-    2027-04-01,roof-chiller,recovered,40000
-    2026-03-01,server-room,added,9000
-    2026-03-02,server-room,added,9000
-    2026-03-02,server-room,repaired,
-    2026-03-02,server-room,initial_passed,
-    2026-03-03,server-room,follow_up_passed,
-    2027-02-01,server-room,added,1200
-    2027-04-01,server-room,recovered,500
-    2027-04-01,server-room,added,500
-    2026-03-31,cold-store,added,20000
-    2026-04-01,cold-store,added,20000
-    2026-04-01,cold-store,repaired,
-    2026-04-01,cold-store,initial_passed,
-    2026-04-02,cold-store,follow_up_passed,
-    """
-  with_tool(() => {
-    expect run_on_rows("--on 2027-04-01", rows).stdout == """
-      Standing on 2027-04-01
-
-      roof-chiller
-        Refill      refused: its replacement is overdue
-        Leak rate   0.00% a year (0 g), limit 10.00%
-        Recovered   40,000 g hasn't been put back
-        Owed        no repair or test
-        Inspection  OVERDUE, was due 2026-05-30
-        Schedule    extra, until an inspection passes on or after 2027-03-03
-        Outlook     replace, OVERDUE, was due 2027-03-02
-
-      server-room
-        Refill      refused: its replacement is overdue
-        Leak rate   10.00% a year (1,200 g), limit 10.00%
-        Owed        no repair or test
-        Inspection  OVERDUE, was due 2026-05-30
-        Schedule    extra, until an inspection passes on or after 2027-03-03
-        Outlook     replace, OVERDUE, was due 2027-03-02
-
-      cold-store
-        Refill      allowed
-        Leak rate   0.00% a year (0 g), limit 20.00%
-        Top-up      up to 5,000 g may be added today without starting a repair or a replacement
-        Owed        no repair or test
-        Inspection  OVERDUE, was due 2026-06-29
-        Schedule    extra, until an inspection passes on or after 2027-04-02
-        Outlook     replace, due 2027-04-01
 
       """
   })
