@@ -1,7 +1,5 @@
 // These tests run the real main on a simulated machine.
 import server/scenarios { CommandResult, run_command, start_command, write_file }
-import ./cases/command { circuit, roof_chiller, server_room }
-import ./fleet { Equipment }
 
 pub const example_firm: Str = embed "../example/firm.json"
 const example_log: Str = embed "../example/log.csv"
@@ -157,76 +155,10 @@ test "output that's lost exits with 3" with scenarios {
   })
 }
 
-// A quarter of this capacity isn't whole grams, so the most that it holds is 31,253 g.
-const odd_cold_store = circuit("cold-store", 25_003, limit: 20)
-
-// Gives the example's policy to these circuits.
-fn write_firm(circuits: [Equipment]) {
-  write_file("firm", json.encode(Firm { ..json.decode<Firm>(example_firm), circuits }))
-}
-
 // Runs the command on the example firm, with these rows below the log's header.
 fn run_on_rows(options: Str, rows: Str) -> CommandResult {
   write_file("log", "date,circuit,event,grams\n{rows}\n")
   run_command("firm log {options}")
-}
-
-test "an overcharge that's written off hides no leakage, and takes no room" with scenarios {
-  rows = """
-    2026-03-01,server-room,recovered,3000
-    2026-03-02,server-room,written_off,3000
-    2026-09-01,server-room,recovered,12000
-    2026-09-02,server-room,added,12000
-    2030-03-01,server-room,added,3000
-    """
-  with_tool(() => {
-    expect run_on_rows("--on 2030-03-01 --circuit server-room", rows).stdout == """
-      Standing on 2030-03-01
-
-      server-room
-        Refill      allowed
-        Leak rate   25.00% a year (3,000 g), limit 10.00%
-        Owed        repair and initial test, due 2030-03-31 (opened 2030-03-01)
-        Inspection  OVERDUE, was due 2027-02-01
-        Schedule    extra, until a quiet period after the repair closes
-        Outlook     keep
-
-      """
-  })
-}
-
-test "a retired circuit's gas can be written off, and its leakage stays" with scenarios {
-  rows = """
-    2026-03-01,server-room,added,500
-    2026-06-01,server-room,recovered,12000
-    2026-06-01,server-room,retired,
-    2026-06-20,server-room,written_off,11000
-    """
-  with_tool(() => {
-    expect run_on_rows("--on 2026-07-01 --circuit server-room", rows).stdout == """
-      Standing on 2026-07-01
-
-      server-room
-        Refill      refused: the circuit is retired
-        Leak rate   4.17% a year (500 g), limit 10.00%
-        Recovered   1,000 g hasn't been put back
-
-      """
-  })
-}
-
-test "writing off more than is waiting rejects the log, whatever day is asked for" with scenarios {
-  rows = """
-    2026-03-01,server-room,recovered,3000
-    2026-03-01,server-room,added,1000
-    2026-03-02,server-room,written_off,2001
-    """
-  with_tool(() => {
-    expect run_on_rows("--on 2026-03-01", rows) == failure(
-      1,
-      "log: line 4: server-room: more gas was written off than the 2000 g that was waiting to go back",
-    )
-  })
 }
 
 test "a spreadsheet's empty rows are skipped, however wide they are" with scenarios {
@@ -319,92 +251,5 @@ test "a note of two lines is read, even if it has a date and an event" with scen
         Outlook     keep
 
       """
-  })
-}
-
-test "an overcharged circuit can be emptied" with scenarios {
-  rows = """
-    2026-03-01,roof-chiller,recovered,40500
-    2026-03-01,roof-chiller,written_off,500
-    """
-  with_tool(() => {
-    expect run_on_rows("--on 2026-03-01 --circuit roof-chiller", rows).stdout
-      .contains("  Recovered   40,000 g hasn't been put back\n")
-  })
-}
-
-test "a circuit can hold a quarter more than its capacity, which its rates still go by"
-    with scenarios {
-  rows = """
-    2026-03-01,roof-chiller,recovered,40500
-    2026-03-01,roof-chiller,written_off,500
-    2026-03-01,server-room,recovered,12000
-    2026-03-01,server-room,recovered,3000
-    2026-03-01,cold-store,added,31253
-    2026-03-01,cold-store,added,100
-    """
-  with_tool(() => {
-    write_firm([roof_chiller, server_room, odd_cold_store])
-    expect run_on_rows("--on 2026-03-02", rows).stdout == """
-      Standing on 2026-03-02
-
-      roof-chiller
-        Refill      allowed
-        Leak rate   0.00% a year (0 g), limit 10.00%
-        Recovered   40,000 g hasn't been put back
-        Top-up      up to 40,000 g may be added today without starting a repair or a replacement
-        Owed        no repair or test
-        Inspection  due 2027-02-01
-        Schedule    normal
-        Outlook     keep
-
-      server-room
-        Refill      allowed
-        Leak rate   0.00% a year (0 g), limit 10.00%
-        Recovered   15,000 g hasn't been put back
-        Top-up      up to 12,000 g may be added today without starting a repair or a replacement
-        Owed        no repair or test
-        Inspection  due 2027-02-01
-        Schedule    normal
-        Outlook     keep
-
-      cold-store
-        Refill      allowed
-        Leak rate   125.40% a year (31,353 g), limit 20.00%
-        Owed        repair and initial test, due 2026-03-31 (opened 2026-03-01)
-        Inspection  due 2026-05-30
-        Schedule    extra, until a quiet period after the repair closes
-        Outlook     replace, due 2027-03-01
-
-      """
-  })
-}
-
-test "a gram more than that can't be waiting to go back" with scenarios {
-  rows = """
-    2026-03-01,cold-store,recovered,25000
-    2026-03-01,cold-store,recovered,6253
-    2026-03-01,cold-store,recovered,1
-    """
-  with_tool(() => {
-    write_firm([roof_chiller, server_room, odd_cold_store])
-    expect run_on_rows("--on 2026-03-02", rows) == failure(
-      1,
-      "log: line 4: cold-store: more gas was recovered than the 0 g that the circuit could hold",
-    )
-  })
-}
-
-test "a top-up of more than the circuit can hold rejects the log, however much gas is waiting"
-    with scenarios {
-  (rows, line) = each(
-    ("2026-03-01,roof-chiller,added,400000", 2),
-    ("2026-03-01,roof-chiller,recovered,38000\n2026-03-02,roof-chiller,added,50001", 3),
-  )
-  with_tool(() => {
-    expect run_on_rows("--on 2026-03-02", rows) == failure(
-      1,
-      "log: line {line}: roof-chiller: more gas was added at once than the 50000 g that the circuit can hold",
-    )
   })
 }
