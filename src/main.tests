@@ -1,4 +1,5 @@
-// These tests run the real main on a simulated machine.
+// These tests run the real main on a simulated machine. They cover the example, the options and the
+// exit codes, and those in cases/ cover the rules.
 import server/scenarios { CommandResult, run_command, start_command, write_file }
 
 pub const example_firm: Str = embed "../example/firm.json"
@@ -152,104 +153,5 @@ test "output that's lost exits with 3" with scenarios {
     process = start_command("firm log")
     process.close_output()
     expect process.wait_for_exit(1m) == 3
-  })
-}
-
-// Runs the command on the example firm, with these rows below the log's header.
-fn run_on_rows(options: Str, rows: Str) -> CommandResult {
-  write_file("log", "date,circuit,event,grams\n{rows}\n")
-  run_command("firm log {options}")
-}
-
-test "a spreadsheet's empty rows are skipped, however wide they are" with scenarios {
-  rows = """
-    2026-03-01,server-room,recovered,3000
-    ,,,
-    2026-03-02,server-room,written_off,3000
-     , ,
-    2026-09-01,server-room,recovered,12000
-    2026-09-02,server-room,added,12000
-    2030-03-01,server-room,added,3000
-    ,,,,,
-    """
-  with_tool(() => {
-    expect run_on_rows("--on 2030-03-01 --circuit server-room", rows).stdout
-      .contains("25.00% a year (3,000 g)")
-  })
-}
-
-test "a message's line number counts the empty rows" with scenarios {
-  rows = """
-    2026-03-01,server-room,recovered,3000
-    2026-03-01,server-room,added,1000
-    ,,,
-    2026-03-02,server-room,written_off,2001
-    """
-  with_tool(() => {
-    result = run_on_rows("--on 2026-03-01", rows)
-    expect result.exit_code == 1 and result.stdout == "" and result.stderr.contains("line 5: ")
-  })
-}
-
-test "ditto marks reject the log, however the entry that they hide is spelled" with scenarios {
-  rows = each(
-    """
-      2026-03-01 00:00:00,roof-chiller,added,100,Ana
-      2026-03-02 00:00:00,roof-chiller,added,100,"
-      2026-03-03 00:00:00,roof-chiller,added,5000,"
-      """,
-    """
-      2026-03-01,roof-chiller,added,100,Ana
-      2026-03-02,roof-chiller,added,100,"
-      03/03/2026,roof-chiller,Added,5000,"
-      """,
-  )
-  with_tool(() => {
-    write_file("log", "date,circuit,event,grams,technician\n{rows}\n")
-    expect run_command("firm log --on 2026-06-01")
-      == failure(1, "log: line 3: a quote runs on past this line, and hides another entry")
-  })
-}
-
-test "a note of two lines is read, even if it has a date and an event" with scenarios {
-  log = """
-    date,circuit,event,grams,note
-    2026-03-01,roof-chiller,added,100,"Valve, repaired, 2026-02-20
-    see sheet, page 2"
-    2026-03-02,roof-chiller,added,200,"valve, flare, drier, gauge, hose"
-    """
-  with_tool(() => {
-    write_file("log", "{log}\n")
-    expect run_command("firm log --on 2026-06-01").stdout == """
-      Standing on 2026-06-01
-
-      roof-chiller
-        Refill      allowed
-        Leak rate   0.75% a year (300 g), limit 10.00%
-        Top-up      up to 3,700 g may be added today without starting a repair or a replacement
-        Owed        no repair or test
-        Inspection  due 2027-02-01
-        Schedule    normal
-        Outlook     keep
-
-      server-room
-        Refill      allowed
-        Leak rate   0.00% a year (0 g), limit 10.00%
-        Top-up      up to 1,200 g may be added today without starting a repair or a replacement
-        Owed        no repair or test
-        Inspection  due 2027-02-01
-        Schedule    normal
-        Outlook     keep
-
-      cold-store
-        Refill      allowed
-        Leak rate   0.00% a year (0 g), limit 20.00%
-        Top-up      up to 5,000 g may be added today without starting a repair or a replacement
-        Owed        no repair or test
-        Inspection  due 2027-02-01
-        Schedule    normal
-        Outlook     keep
-
-      """
   })
 }
