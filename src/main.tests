@@ -1,6 +1,7 @@
 // These tests run the real main on a simulated machine. They cover the example, the options and the
 // exit codes, and those in cases/ cover the rules.
 import server/scenarios { CommandResult, run_command, start_command, write_file }
+import ./cases/command { circuit, run_on }
 
 pub const example_firm: Str = embed "../example/firm.json"
 const example_log: Str = embed "../example/log.csv"
@@ -129,6 +130,12 @@ test "a mistake in the firm's file is named" with scenarios {
   })
 }
 
+test "two circuits can't share a name, even with another between them" with scenarios {
+  circuits = ["twin", "other", "twin"].map(name => circuit(name, 40_000))
+  expect run_on("--on 2026-06-01", rows: "", circuits)
+    == failure(1, "firm: two circuits are called twin")
+}
+
 // The log's cells are trimmed, so the first would get no entries, and the second would get them
 // all.
 test "a circuit's name can't have a space around it" with scenarios {
@@ -146,6 +153,11 @@ test "a missing file or a wrong option exits with 2" with scenarios {
     expect run_command("firm log --on tomorrow").exit_code == 2
     expect run_command("--help").stdout.contains("usage")
   })
+}
+
+test "a day that isn't in the calendar exits with 2" with scenarios {
+  result = run_on("--on 2026-02-30", rows: "")
+  expect result.exit_code == 2 and result.stdout == "" and result.stderr.contains("--on")
 }
 
 test "output that's lost exits with 3" with scenarios {

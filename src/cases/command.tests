@@ -21,7 +21,12 @@ const usual_circuits = [roof_chiller, server_room, circuit("cold-store", 25_000,
 
 const usual_header = "date,circuit,event,grams"
 
-fn run_on(options: Str, rows: Str, circuits: [Equipment], header: Str) -> CommandResult {
+pub fn run_on(
+  options: Str,
+  rows: Str,
+  circuits: [Equipment] = usual_circuits,
+  header: Str = usual_header,
+) -> CommandResult {
   var result = CommandResult {}
   with_tool(() => {
     write_file("firm", json.encode(Firm { ..json.decode<Firm>(example_firm), circuits }))

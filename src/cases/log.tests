@@ -1,6 +1,6 @@
-// Logs as spreadsheets and people write them, with empty rows, notes and ditto marks.
+// Logs as spreadsheets and people write them, with empty rows, notes and mistakes.
 import server/scenarios
-import ./command { rejection_of, report_of, saved }
+import ./command { circuit, rejection_of, report_of, saved }
 
 test "a spreadsheet's empty rows are skipped, however wide they are" with scenarios {
   rows = """
@@ -57,4 +57,32 @@ test "ditto marks reject the log, however the entry that they hide is spelled" w
   )
   expect rejection_of("--on 2026-06-01", rows, header: with_notes)
     == "line 3: a quote runs on past this line, and hides another entry"
+}
+
+test "ditto marks reject the log if the second is in place of a row's empty grams" with scenarios {
+  rows = """
+    2026-03-02,server-room,added,5,"
+    2026-03-03,roof-chiller,retired,"
+    """
+  expect rejection_of("--on 2026-06-01", rows, header: with_notes)
+    == "line 2: a quote runs on past this line, and hides another entry"
+}
+
+test "a log may have a byte-order mark, CR LF, padded cells and columns in any order"
+    with scenarios {
+  header = "\u{feff}grams,event,by,circuit,date\r"
+  rows = " 2500 , added ,Ana,\"Roof, north\", 2026-03-05 \r\n2000,recovered,Ben,\"Roof, north\",2026-03-04\r"
+  report = report_of("--on 2026-03-05", rows, [circuit("Roof, north", 40_000)], header)
+  expect report.line("Roof, north", "Leak rate").contains("(500 g)")
+  expect report == saved("spreadsheet_export")
+}
+
+test "of two impossible entries, the earlier by date is named" with scenarios {
+  rows = """
+    2026-03-05,attic,added,500
+    2026-03-01,roof-chiller,retired,
+    2026-03-02,roof-chiller,added,5
+    """
+  expect rejection_of("--on 2026-06-01", rows)
+    == "line 4: roof-chiller: the circuit is retired, so gas can only be recovered from it or written off"
 }

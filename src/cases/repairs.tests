@@ -114,3 +114,19 @@ test "a follow-up test or an inspection doesn't count while most of the gas is o
   ]
   expect report == saved("gas_out")
 }
+
+test "an initial test before the work is a lapse, and one that fails isn't" with scenarios {
+  rows = """
+    2026-03-01,roof-chiller,added,5000
+    2026-03-02,roof-chiller,initial_passed,
+    2026-03-03,roof-chiller,repaired,
+    2026-03-04,roof-chiller,initial_failed,
+    2026-03-05,roof-chiller,repaired,
+    2026-03-20,roof-chiller,initial_passed,
+    2026-04-01,server-room,added,100
+    """
+  report = report_of("--on 2026-03-10 --circuit roof-chiller", rows)
+  expect report.line("roof-chiller", "Owed") == "initial test, due 2026-03-31 (opened 2026-03-01)"
+  expect report.line("roof-chiller", "Lapse").starts_with("2026-03-02: initial test didn't count")
+  expect report == saved("initial_test_out_of_turn")
+}
