@@ -570,29 +570,41 @@ fn Circuit.record_work(edit self, date: Date) {
 fn Circuit.record_test(edit self, date: Date, kind: Test, outcome: Outcome) {
   proved require date == @latest
 
-  // An empty circuit can't show that it doesn't leak in normal running.
-  if kind is not :initial and outcome is :passed {
-    if @shut_down is not none {
-      @findings.push(Finding { date, lapse: :test_while_shut_down(kind) })
-      return
-    }
-
-    if @gas.held > @capacity / 2 {
-      @findings.push(Finding { date, lapse: :test_while_gas_is_out(kind) })
-      return
-    }
+  if outcome is :passed and @lapse_of_pass(kind) is some(lapse) {
+    @findings.push(Finding { date, lapse })
+    return
   }
 
-  repair = repairs.after_test(@repair, @policy, date, kind, outcome)
-  if repair == @repair and outcome is :passed and kind is not :inspection {
-    @findings.push(Finding { date, lapse: :test_out_of_turn(kind) })
-  }
-
-  @repair = repair
-  @schedule.follow_repair(@policy, date, is_open: @repair is not none)
+  @update_repair(date, kind, outcome)
   if kind is :inspection and @shut_down is none { @schedule.inspect(@policy, date, outcome) }
+}
 
-  // Other repairs don't restart the count, or a series of small ones could hide any leak.
+// Why a test that passes now doesn't count, or none if it does.
+fn Circuit.lapse_of_pass(self, kind: Test) -> Lapse? {
+  // An empty circuit can't show that it doesn't leak in normal running.
+  if kind is :follow_up | :inspection {
+    if @shut_down is not none { return :test_while_shut_down(kind) }
+    if @is_most_gas_out() { return :test_while_gas_is_out(kind) }
+  }
+
+  // An inspection is no step of a repair, so it's never out of turn.
+  is_in_turn = kind is :inspection or (@repair is some(repair) and repair.is_waiting_for(kind))
+  if is_in_turn { none } else { :test_out_of_turn(kind) }
+}
+
+// With over half of its capacity waiting to go back, a circuit isn't running normally, even if
+// nobody logged a shutdown.
+fn Circuit.is_most_gas_out(self) -> Bool { @gas.held > @capacity / 2 }
+
+// A test may open, advance or close a repair. The quiet period and the count of leakage follow it.
+fn Circuit.update_repair(edit self, date: Date, kind: Test, outcome: Outcome) {
+  proved require date == @latest
+
+  @repair = repairs.after_test(@repair, @policy, date, kind, outcome)
+  @schedule.follow_repair(@policy, date, is_open: @repair is not none)
+
+  // Only the repair of a high rate restarts the count, or a series of small ones could hide any
+  // leak.
   if @repair is none and @is_over_limit {
     @is_over_limit = false
     @unrepaired_grams = 0

@@ -32,6 +32,15 @@ pub fn Repair.due(self) -> time.Date {
   }
 }
 
+// Whether this test is the next step.
+internal fn Repair.is_waiting_for(self, kind: Test) -> Bool {
+  match @next {
+    :work => false
+    :initial_test => kind is :initial
+    :follow_up_test(..) => kind is :follow_up
+  }
+}
+
 internal fn Repair.postponed(self, idle: IdleDays) -> Repair {
   Repair {
     opened: @opened,
@@ -87,11 +96,10 @@ internal fn after_test(
   }
 
   repair = try open
-  match (repair.next, kind) {
-    (:initial_test, :initial) => after_initial_test(repair, policy, today)
-    (:follow_up_test(_, _, _), :follow_up) => none
-    else => repair
-  }
+  if not repair.is_waiting_for(kind) { return repair }
+
+  // The follow-up test is the last step, so it closes the repair.
+  if kind is :initial { after_initial_test(repair, policy, today) } else { none }
 }
 
 fn after_initial_test(repair: Repair, policy: Policy, today: Date) -> Repair {
