@@ -468,7 +468,11 @@ fn Circuit.check(self, date: Date, event: Event) {
 // circuit owes nothing, so its dates stay as they were left.
 fn Circuit.idle_days(self, today: Date) -> IdleDays? {
   since = try @shut_down
-  first: time.Date = if since == @latest { days_after(since, 1) } else { @latest }
+
+  // The stored dates allow for the days before `latest`, so that's the first one left to count. But
+  // if the shutdown began on it, it had gas for part of the day and isn't idle.
+  had_gas_on_latest = since == @latest
+  first: time.Date = if had_gas_on_latest { days_after(@latest, 1) } else { @latest }
   if first < today and not @is_retired { IdleDays { first, until: today } } else { none }
 }
 
@@ -550,9 +554,9 @@ fn Circuit.add_gas(edit self, date: Date, grams: Grams) {
   }
 
   leaked_in_year = @gas.leaked_in_year(date)
-  @unrepaired_grams = min(@unrepaired_grams + leaked, leaked_in_year)
+  @unrepaired_grams = unrepaired_in_year(leaked_in_year, @unrepaired_grams + leaked)
   @history.record_rate(@policy, date, share_of(@capacity, leaked_in_year))
-  if unrepaired_rate(@capacity, leaked_in_year, @unrepaired_grams) > @policy.leak_limit_percent {
+  if share_of(@capacity, @unrepaired_grams) > @policy.leak_limit_percent {
     if not @is_over_limit { @history.record_leak(@policy, date) }
     @repair = repairs.after_high_rate(@repair, @policy, date)
     @is_over_limit = true
@@ -611,9 +615,11 @@ fn Circuit.update_repair(edit self, date: Date, kind: Test, outcome: Outcome) {
   }
 }
 
-fn unrepaired_rate(capacity: Grams, leaked_in_year: Size, leaked_since_repair: Size) -> Percent {
+// The leakage that's held against the limit: what's in the last year, and came after the last
+// repair of a high rate.
+fn unrepaired_in_year(leaked_in_year: Size, leaked_since_repair: Size) -> Size {
   // Both are the leakage since some moment, so the smaller is the one since the later moment.
-  share_of(capacity, min(leaked_in_year, leaked_since_repair))
+  min(leaked_in_year, leaked_since_repair)
 }
 
 fn Circuit.ban(self, today: Date) -> Ban? {
@@ -634,7 +640,7 @@ fn Circuit.top_up(self, today: Date, leaked_in_year: Size) -> Size? {
 
   if @repair is not none or @ban(today) is not none { return none }
 
-  unrepaired = min(leaked_in_year, @unrepaired_grams)
+  unrepaired = unrepaired_in_year(leaked_in_year, @unrepaired_grams)
   var new_gas = most_within(@capacity, @policy.leak_limit_percent) - unrepaired
   if @history.deadline is none {
     new_gas = min(new_gas, most_within(@capacity, @policy.chronic_percent) - leaked_in_year)
@@ -694,7 +700,7 @@ pub fn Circuit.standing(self, today: Date) -> Standing fails Problem {
     ban: @ban(today),
     leaked_in_year,
     yearly_rate: share_of(@capacity, leaked_in_year),
-    unrepaired_rate: unrepaired_rate(@capacity, leaked_in_year, @unrepaired_grams),
+    unrepaired_rate: share_of(@capacity, unrepaired_in_year(leaked_in_year, @unrepaired_grams)),
     limit: @policy.leak_limit_percent,
     held: @gas.held,
     top_up: @top_up(today, leaked_in_year),
