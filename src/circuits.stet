@@ -1,7 +1,8 @@
-// One cooling circuit: record its log an entry at a time, and ask for its standing.
+// One cooling circuit: record its log an entry at a time, and ask for its standing. The rules that
+// its claims name are in circuit_rules.stet.
 pub module
 
-part proofs/circuits
+part circuit_rules, proofs/circuits
 
 import time
 import ./events { Event, Outcome, Test }
@@ -162,223 +163,20 @@ pub fn Circuit.record(edit self, date: Date, event: Event) fails Problem {
   claim fails == (old self).is_impossible(date, event)
   claim @policy == old @policy and @capacity == old @capacity
   claim if succeeds { @latest == date }
-
-  // A shutdown lasts until any gas is added.
-  claim if succeeds {
-    match event {
-      :shut_down => @shut_down == date
-      :added(_) => @shut_down is none
-      else => @shut_down == old @shut_down
-    }
-  }
-
-  // Only gas beyond what was recovered is leakage, and it counts for 365 days.
-  spec leaked = if event is :added(grams) { max(grams - old @gas.held, 0) } else { 0 }
-
-  claim if succeeds {
-    @gas.held == match event {
-      :added(grams) => max(old @gas.held - grams, 0)
-      :recovered(grams) => old @gas.held + grams
-      :written_off(grams) => old @gas.held - grams
-      else => old @gas.held
-    }
-  }
-
-  claim every day: Date {
-    if succeeds and time.days_between(date, day) >= 0 {
-      @gas.year_total(day)
-        == (old self).gas.year_total(day)
-          + if time.days_between(date, day) < 365 { leaked } else { 0 }
-    }
-  }
-
-  // Leakage is held against the limit until its repair has closed, or it's a year old.
-  claim if succeeds {
-    @unrepaired_grams
-      == if old @is_over_limit and @repair is none {
-        0
-      } else if leaked > 0 {
-        min(old @unrepaired_grams + leaked, @gas.year_total(date))
-      } else {
-        old @unrepaired_grams
-      }
-  }
-
-  // Gas opens a repair exactly when it takes the rate over the limit.
-  claim if succeeds {
-    @is_over_limit
-      == ((leaked > 0 and @leaks_over_limit(date)) or (old @is_over_limit and @repair is not none))
-  }
-
-  claim if succeeds
-      and old @repair is none
-      and event is :added(_) | :recovered(_) | :written_off(_) | :shut_down {
-    (@repair is not none) == (leaked > 0 and @leaks_over_limit(date))
-  }
-
-  // The rules below go by the dates of that day's standing, which idle days may have moved.
-  spec standing_repair = (old self).repair_on(date)
-  spec standing_schedule = (old self).schedule_on(date)
-
-  // A new repair has the firm's deadline.
-  claim if old @repair is none and @repair is some(repair) {
-    repair.opened == date and time.days_between(date, repair.deadline) == @policy.repair_days
-  }
-
-  // A top-up over the limit, too long after the initial test, sends an open repair back to the
-  // work, by the earlier of its two dates. Nothing else moves its deadline, and other gas changes
-  // nothing.
-  claim if succeeds and standing_repair is some(open) and @repair is some(repair) {
-    if leaked > 0
-        and @leaks_over_limit(date)
-        and open.next is :follow_up_test(missed, _, recharge_by)
-        and date > recharge_by {
-      repair.opened == open.opened
-        and repair.next is :work
-        and repair.deadline == if missed < open.deadline { missed } else { open.deadline }
-    } else if event is :added(_) | :recovered(_) | :written_off(_) | :shut_down {
-      repair == open
-    } else {
-      repair.opened == open.opened and repair.deadline == open.deadline
-    }
-  }
-
-  // These entries move no date themselves.
-  claim if succeeds
-      and (event is :recovered(_) | :written_off(_) | :shut_down | :retired
-        or (event is :added(_) and leaked == 0)) {
-    @repair == standing_repair and @schedule == standing_schedule
-  }
-
-  // The only way to close a repair is the work, then the initial test, then the follow-up test on a
-  // running circuit with at most half of its gas out. Only work, a failed test or a top-up opens
-  // one.
-  spec is_running = old @shut_down is none
-  spec can_pass = is_running and old @gas.held * 2 <= old @capacity
-  spec before = standing_repair?.next
-  spec last_follow_up = standing_repair?.last_follow_up
-
-  claim if succeeds {
-    after = @repair?.next
-    match event {
-      :repaired => after is some(:initial_test)
-      :tested(_, :failed) => after is some(:work)
-      :tested(:initial, :passed) if before is some(:initial_test) => {
-        after is some(:follow_up_test(due, tested, recharge_by))
-          and tested == date
-          and time.days_between(date, recharge_by) == @policy.follow_up_days
-          and if last_follow_up is some(last) {
-            due == last
-          } else {
-            time.days_between(date, due) == @policy.follow_up_days
-          }
-      }
-      :tested(:follow_up, :passed) if can_pass and before is some(:follow_up_test(_, _, _)) =>
-        after is none
-      :added(_) => after == before or after is some(:work)
-      else => after == before
-    }
-  }
-
-  // The first initial test that counts after the deadline sets the last follow-up date, for good.
-  claim if succeeds and @repair is some(repair) {
-    is_late_test = event is :tested(:initial, :passed)
-      and before is some(:initial_test)
-      and date > repair.deadline
-    if is_late_test and last_follow_up is none {
-      repair.last_follow_up is some(last)
-        and time.days_between(date, last) == @policy.follow_up_days
-    } else {
-      repair.last_follow_up == last_follow_up
-    }
-  }
-
-  // Extra inspections start exactly when a top-up takes the rate over the limit.
-  spec regime = standing_schedule.regime
-
-  claim if succeeds and regime is :normal {
-    (@schedule.regime is not :normal) == (leaked > 0 and @leaks_over_limit(date))
-  }
-
-  // They end only when one passes on such a circuit, a whole quiet period after the last repair
-  // closed.
-  claim if succeeds and regime is not :normal {
-    (@schedule.regime is :normal)
-      == (regime is :extra_after_repair(end)
-        and date >= end
-        and can_pass
-        and event is :tested(:inspection, :passed))
-  }
-
-  claim if succeeds and @schedule.regime is :extra_after_repair(end) {
-    @schedule.regime == regime
-      or (regime is :extra_during_repair and time.days_between(date, end) == @policy.quiet_days)
-  }
-
-  // A running circuit's inspection sets the date of the next, unless it passes with most of the gas
-  // out. A rate over the limit can bring that forward.
-  spec is_inspection = (can_pass and event is :tested(:inspection, :passed))
-    or (is_running and event is :tested(:inspection, :failed))
-
-  claim if succeeds and is_inspection {
-    time.days_between(date, @schedule.due)
-      == if @schedule.regime is :normal {
-        @policy.inspection_days
-      } else {
-        @policy.extra_inspection_days
-      }
-  }
-
-  claim if succeeds and not is_inspection {
-    if leaked > 0 and @leaks_over_limit(date) {
-      time.days_between(date, @schedule.due)
-        == min(time.days_between(date, standing_schedule.due), @policy.extra_inspection_days)
-    } else {
-      @schedule.due == standing_schedule.due
-    }
-  }
-
-  // Nothing but an inspection puts off the next one.
-  claim if succeeds { is_inspection or @schedule.due <= standing_schedule.due }
-
-  // Going over the limit counts as one leak, however many refills follow under that repair.
-  claim if succeeds and @history.deadline is none {
-    is_new_leak = @is_over_limit and not old @is_over_limit
-    @history.leaks == if is_new_leak { old @history.leaks + [date] } else { old @history.leaks }
-  }
-
-  // A replacement's deadline is set exactly when a top-up makes the rate chronic, or is one leak
-  // too many. The firm then has its `replacement_days`.
-  claim if succeeds and old @history.deadline is none {
-    is_new_leak = @is_over_limit and not old @is_over_limit
-    earlier_leaks = (old @history).leaks_within(@policy.repeat_days, date)
-    (@history.deadline is not none)
-      == ((leaked > 0 and @is_chronic(date))
-        or (is_new_leak and earlier_leaks + 1 >= @policy.replace_after_leaks))
-  }
-
-  claim if old @history.deadline is none and @history.deadline is some(deadline) {
-    time.days_between(date, deadline) == @policy.replacement_days
-  }
-
-  // Nothing moves a replacement's deadline, or brings a retired circuit back.
-  claim if old @history.deadline is not none { @history.deadline == old @history.deadline }
-  claim @is_retired == (old @is_retired or (succeeds and event is :retired))
-
-  // The only lapses are new gas while refills are refused, a follow-up test or inspection that
-  // passes during a shutdown or with most of the gas out, and a verification test that passes out
-  // of turn. Each is listed for good.
-  claim if succeeds {
-    lapse = (old self).lapse_in(date, event)
-    @findings == match lapse {
-      some(found) => old @findings + [Finding { date, lapse: found }]
-      none => old @findings
-    }
-  }
+  claim if succeeds { @follows_service_rules(old self, date, event) }
+  claim if succeeds { @follows_gas_rules(old self, date, event) }
+  claim if succeeds { @follows_limit_rules(old self, date, event) }
+  claim if succeeds { @follows_deadline_rules(old self, date, event) }
+  claim if succeeds { @follows_step_rules(old self, date, event) }
+  claim if succeeds { @follows_regime_rules(old self, date, event) }
+  claim if succeeds { @follows_inspection_rules(old self, date, event) }
+  claim if succeeds { @follows_leak_count_rules(old self, date) }
+  claim if succeeds { @follows_replacement_rules(old self, date, event) }
+  claim if succeeds { @follows_lapse_rules(old self, date, event) }
 
   @check(date, event)
   @pass_days(date)
-  prove @repair == standing_repair and @schedule == standing_schedule
+  prove @repair == (old self).repair_on(date) and @schedule == (old self).schedule_on(date)
   match event {
     :added(grams) => @add_gas(date, grams)
     :recovered(grams) => @gas.recover(grams)
@@ -388,53 +186,6 @@ pub fn Circuit.record(edit self, date: Date, event: Event) fails Problem {
     :shut_down => @shut_down = date
     :retired => @is_retired = true
   }
-}
-
-spec fn Circuit.is_impossible(self, date: Date, event: Event) -> Bool {
-  date < @latest
-    or (@is_retired and event is not :recovered(_) | :written_off(_))
-    or (event is :shut_down and @shut_down is not none)
-    or (event is :recovered(grams) and (@gas.held + grams) * 4 > @capacity * 5)
-    or (event is :written_off(grams) and grams > @gas.held)
-    or (event is :added(grams) and grams * 4 > @capacity * 5)
-    or (event is :added(grams) and @gas.year_total(date) + grams > max_grams_in_year)
-}
-
-spec fn Circuit.lapse_in(self, date: Date, event: Event) -> Lapse? {
-  owed = @repair?.next
-  match event {
-    :added(grams) if grams > @gas.held => :banned_refill(grams - @gas.held, try @refusal(date))
-    :tested(:follow_up, :passed) if @shut_down is not none => :test_while_shut_down(:follow_up)
-    :tested(:inspection, :passed) if @shut_down is not none => :test_while_shut_down(:inspection)
-    :tested(kind, :passed) if kind is :follow_up | :inspection and @gas.held * 2 > @capacity =>
-      :test_while_gas_is_out(kind)
-    :tested(:initial, :passed) if owed is not some(:initial_test) => :test_out_of_turn(:initial)
-    :tested(:follow_up, :passed) if owed is not some(:follow_up_test(_, _, _)) =>
-      :test_out_of_turn(:follow_up)
-    else => none
-  }
-}
-
-// Of the reasons to refuse a refill that apply, this is the one that's hardest to put right.
-spec fn Circuit.refusal(self, date: Date) -> Ban? {
-  replacement_is_overdue = @history.deadline is some(deadline) and date > deadline
-  repair_is_overdue = @repair_on(date) is some(repair) and is_overdue(repair, date)
-  match (@is_retired, replacement_is_overdue, repair_is_overdue) {
-    (true, _, _) => :retired
-    (false, true, _) => :replacement_overdue
-    (false, false, true) => :repair_overdue
-    (false, false, false) => none
-  }
-}
-
-// The comparison is exact, with no rounding. A Percent's units are hundredths of a percent.
-internal spec fn Circuit.leaks_over_limit(self, date: Date) -> Bool {
-  min(@gas.year_total(date), @unrepaired_grams) * 10_000
-    > @policy.leak_limit_percent.units * @capacity
-}
-
-spec fn Circuit.is_chronic(self, date: Date) -> Bool {
-  @gas.year_total(date) * 10_000 > @policy.chronic_percent.units * @capacity
 }
 
 // An overcharged circuit holds up to a quarter more than its capacity.
@@ -474,15 +225,6 @@ fn Circuit.idle_days(self, today: Date) -> IdleDays? {
   had_gas_on_latest = since == @latest
   first: time.Date = if had_gas_on_latest { days_after(@latest, 1) } else { @latest }
   if first < today and not @is_retired { IdleDays { first, until: today } } else { none }
-}
-
-// Whether a stored `date` has become `moved` by `today`.
-spec fn Circuit.moves(self, date: time.Date, moved: time.Date, today: Date) -> Bool {
-  not_idle = if @shut_down == @latest { 1 } else { 0 }
-  is_stopped =
-    @shut_down is not none and not @is_retired and time.days_between(@latest, date) >= not_idle
-  time.days_between(date, moved)
-    == if is_stopped { max(time.days_between(@latest, today) - not_idle, 0) } else { 0 }
 }
 
 fn Circuit.repair_on(self, today: Date) -> Repair? {
@@ -543,6 +285,9 @@ fn Circuit.add_gas(edit self, date: Date, grams: Grams) {
   proved require date == @latest and @gas.year_total(date) + grams <= max_grams_in_year
 
   claim never panics
+
+  // `record` claims this too, and its proof takes minutes without this line.
+  claim @follows_replacement_rules(old self, date, :added(grams))
 
   @shut_down = none
   ban = @ban(date)
@@ -627,10 +372,6 @@ fn Circuit.ban(self, today: Date) -> Ban? {
   if @history.deadline is some(deadline) and today > deadline { return :replacement_overdue }
   if @repair_on(today) is some(repair) and today > repair.due() { return :repair_overdue }
   none
-}
-
-spec fn is_overdue(repair: Repair, today: Date) -> Bool {
-  if repair.next is :follow_up_test(due, _, _) { today > due } else { today > repair.deadline }
 }
 
 fn Circuit.top_up(self, today: Date, leaked_in_year: Size) -> Size? {
