@@ -215,6 +215,85 @@ spec fn Circuit.follows_lapse_rules(self, before: Circuit, date: Date, event: Ev
   }
 }
 
+// The rules of `standing`.
+
+spec fn Circuit.is_shown_by(self, standing: Standing, today: Date) -> Bool {
+  // Only idle days since the latest entry move a date. proved.stet says how far each one does.
+  dates_stay = if @shut_down is none or today == @latest {
+    standing.repair == @repair and standing.schedule == @schedule
+  }
+
+  standing.leaked_in_year == @gas.year_total(today)
+    and standing.yearly_rate == share_of(@capacity, standing.leaked_in_year)
+    and standing.unrepaired_rate
+      == share_of(@capacity, min(standing.leaked_in_year, @unrepaired_grams))
+    and standing.limit == @policy.leak_limit_percent
+    and standing.held == @gas.held
+    and standing.top_up == @top_up(today, standing.leaked_in_year)
+    and standing.shut_down == @shut_down
+    and standing.repair == @repair_on(today)
+    and standing.schedule == @schedule_on(today)
+    and standing.findings == @findings
+    and standing.ban == @refusal(today)
+    and dates_stay
+}
+
+// A refill is allowed exactly when the circuit is in service and nothing is overdue.
+spec fn Circuit.follows_refill_rules(self, standing: Standing, today: Date) -> Bool {
+  (standing.ban is none)
+    == not (@is_retired
+      or (@history.deadline is some(deadline) and today > deadline)
+      or (standing.repair is some(repair) and is_overdue(repair, today)))
+}
+
+spec fn Circuit.follows_outlook_rules(self, standing: Standing, today: Date) -> Bool {
+  if @history.deadline is some(deadline) {
+    standing.outlook == :replace_by(deadline)
+  } else if @history.leaks_within(@policy.repeat_days, today) >= @policy.plan_after_leaks {
+    standing.outlook is :plan_replacement
+  } else {
+    standing.outlook is :keep
+  }
+}
+
+// The rules of idle days.
+
+// Whether a stored `date` has become `moved` by `today`.
+spec fn Circuit.moves(self, date: time.Date, moved: time.Date, today: Date) -> Bool {
+  not_idle = if @shut_down == @latest { 1 } else { 0 }
+  is_stopped =
+    @shut_down is not none and not @is_retired and time.days_between(@latest, date) >= not_idle
+  time.days_between(date, moved)
+    == if is_stopped { max(time.days_between(@latest, today) - not_idle, 0) } else { 0 }
+}
+
+spec fn Circuit.moves_repair(self, before: Repair, after: Repair, today: Date) -> Bool {
+  after.opened == before.opened
+    and @moves(before.deadline, after.deadline, today)
+    and if before.next is :follow_up_test(due, tested, recharge_by) {
+      after.next is :follow_up_test(new_due, new_tested, new_recharge_by)
+        and @moves(due, new_due, today)
+        and new_tested == tested
+        and @moves(recharge_by, new_recharge_by, today)
+    } else {
+      after.next == before.next
+    }
+    and if before.last_follow_up is some(last) {
+      after.last_follow_up is some(new_last) and @moves(last, new_last, today)
+    } else {
+      after.last_follow_up is none
+    }
+}
+
+spec fn Circuit.moves_schedule(self, before: Schedule, after: Schedule, today: Date) -> Bool {
+  @moves(before.due, after.due, today)
+    and if before.regime is :extra_after_repair(end) {
+      after.regime is :extra_after_repair(new_end) and @moves(end, new_end, today)
+    } else {
+      after.regime == before.regime
+    }
+}
+
 // The terms that the rules are written in.
 
 // Only gas beyond what was recovered is leakage.
@@ -289,13 +368,4 @@ spec fn Circuit.is_chronic(self, date: Date) -> Bool {
 
 spec fn is_overdue(repair: Repair, today: Date) -> Bool {
   if repair.next is :follow_up_test(due, _, _) { today > due } else { today > repair.deadline }
-}
-
-// Whether a stored `date` has become `moved` by `today`.
-spec fn Circuit.moves(self, date: time.Date, moved: time.Date, today: Date) -> Bool {
-  not_idle = if @shut_down == @latest { 1 } else { 0 }
-  is_stopped =
-    @shut_down is not none and not @is_retired and time.days_between(@latest, date) >= not_idle
-  time.days_between(date, moved)
-    == if is_stopped { max(time.days_between(@latest, today) - not_idle, 0) } else { 0 }
 }

@@ -230,23 +230,7 @@ fn Circuit.idle_days(self, today: Date) -> IdleDays? {
 fn Circuit.repair_on(self, today: Date) -> Repair? {
   claim never panics
   claim (result is none) == (@repair is none)
-  claim if @repair is some(before) and result is some(after) {
-    after.opened == before.opened
-      and @moves(before.deadline, after.deadline, today)
-      and if before.next is :follow_up_test(due, tested, recharge_by) {
-        after.next is :follow_up_test(new_due, new_tested, new_recharge_by)
-          and @moves(due, new_due, today)
-          and new_tested == tested
-          and @moves(recharge_by, new_recharge_by, today)
-      } else {
-        after.next == before.next
-      }
-      and if before.last_follow_up is some(last) {
-        after.last_follow_up is some(new_last) and @moves(last, new_last, today)
-      } else {
-        after.last_follow_up is none
-      }
-  }
+  claim if @repair is some(before) and result is some(after) { @moves_repair(before, after, today) }
 
   idle = @idle_days(today) else return @repair
   @repair?.postponed(idle)
@@ -254,12 +238,7 @@ fn Circuit.repair_on(self, today: Date) -> Repair? {
 
 fn Circuit.schedule_on(self, today: Date) -> Schedule {
   claim never panics
-  claim @moves(@schedule.due, result.due, today)
-  claim if @schedule.regime is :extra_after_repair(end) {
-    result.regime is :extra_after_repair(new_end) and @moves(end, new_end, today)
-  } else {
-    result.regime == @schedule.regime
-  }
+  claim @moves_schedule(@schedule, result, today)
 
   idle = @idle_days(today) else return @schedule
   @schedule.postponed(idle)
@@ -286,9 +265,6 @@ fn Circuit.add_gas(edit self, date: Date, grams: Grams) {
 
   claim never panics
 
-  // `record` claims this too, and its proof takes minutes without this line.
-  claim @follows_replacement_rules(old self, date, :added(grams))
-
   @shut_down = none
   ban = @ban(date)
   leaked = @gas.add(date, grams)
@@ -300,6 +276,13 @@ fn Circuit.add_gas(edit self, date: Date, grams: Grams) {
 
   leaked_in_year = @gas.leaked_in_year(date)
   @unrepaired_grams = unrepaired_in_year(leaked_in_year, @unrepaired_grams + leaked)
+
+  // The rounded rates compare as the exact ones do. Without these steps, proving `record` takes
+  // minutes.
+  prove (share_of(@capacity, @unrepaired_grams) > @policy.leak_limit_percent)
+    == @leaks_over_limit(date)
+  prove (share_of(@capacity, leaked_in_year) > @policy.chronic_percent) == @is_chronic(date)
+
   @history.record_rate(@policy, date, share_of(@capacity, leaked_in_year))
   if share_of(@capacity, @unrepaired_grams) > @policy.leak_limit_percent {
     if not @is_over_limit { @history.record_leak(@policy, date) }
@@ -394,45 +377,9 @@ fn Circuit.top_up(self, today: Date, leaked_in_year: Size) -> Size? {
 pub fn Circuit.standing(self, today: Date) -> Standing fails Problem {
   claim never panics
   claim fails == (today < @latest)
-  claim if succeeds {
-    result.leaked_in_year == @gas.year_total(today)
-      and result.yearly_rate == share_of(@capacity, result.leaked_in_year)
-      and result.unrepaired_rate
-        == share_of(@capacity, min(result.leaked_in_year, @unrepaired_grams))
-      and result.limit == @policy.leak_limit_percent
-      and result.held == @gas.held
-      and result.top_up == @top_up(today, result.leaked_in_year)
-      and result.shut_down == @shut_down
-      and result.repair == @repair_on(today)
-      and result.schedule == @schedule_on(today)
-      and result.findings == @findings
-      and result.ban == @refusal(today)
-  }
-
-  // Only idle days since the latest entry move a date. proved.stet says how far each one does.
-  claim if succeeds and (@shut_down is none or today == @latest) {
-    result.repair == @repair and result.schedule == @schedule
-  }
-
-  // A refill is allowed exactly when the circuit is in service and nothing is overdue.
-  claim if succeeds {
-    (result.ban is none)
-      == not (@is_retired
-        or (@history.deadline is some(deadline) and today > deadline)
-        or (result.repair is some(repair) and is_overdue(repair, today)))
-  }
-
-  claim if succeeds and @history.deadline is some(deadline) {
-    result.outlook == :replace_by(deadline)
-  }
-
-  claim if succeeds and @history.deadline is none {
-    if @history.leaks_within(@policy.repeat_days, today) >= @policy.plan_after_leaks {
-      result.outlook is :plan_replacement
-    } else {
-      result.outlook is :keep
-    }
-  }
+  claim if succeeds { @is_shown_by(result, today) }
+  claim if succeeds { @follows_refill_rules(result, today) }
+  claim if succeeds { @follows_outlook_rules(result, today) }
 
   if today < @latest { fail Problem.too_early(@latest) }
 
