@@ -79,18 +79,22 @@ pub type Circuit {
   history: replacement.History = replacement.History(),
   findings: List<Finding> = [],
 }
+  // The repair and the schedule agree with the rate, and with each other.
   claim if @is_over_limit { @repair is not none }
   claim if @is_over_limit { @schedule.regime is not :normal }
   claim if @schedule.regime is not :normal {
     (@schedule.regime is :extra_during_repair) == (@repair is not none)
   }
+  // Only a late repair has a last follow-up date, and its follow-up test is due then.
   claim if @repair is some(repair) and repair.last_follow_up is some(last) {
     repair.deadline < @latest
       and repair.deadline < last
       and time.days_between(@latest, last) <= @policy.follow_up_days
       and (repair.next is not :follow_up_test(_, _, _) or repair.due() == last)
   }
+  // Nothing has happened since the latest entry.
   claim if @shut_down is some(since) { since <= @latest }
+  claim @history.has_none_after(@latest)
   // No date is further ahead than its period, so there's always room in the calendar to move it.
   claim if @repair is some(repair) {
     time.days_between(@latest, repair.deadline) <= @policy.repair_days
@@ -102,15 +106,16 @@ pub type Circuit {
   claim if @schedule.regime is :extra_after_repair(end) {
     time.days_between(@latest, end) <= @policy.quiet_days
   }
+  // The amounts stay within their limits.
   claim @gas.held * 4 <= @capacity * 5
   claim @unrepaired_grams <= max_grams_in_year
   claim every day: Date {
     if time.days_between(@latest, day) >= 0 { @gas.year_total(day) <= max_grams_in_year }
   }
+  // Waiting never brings a high or chronic rate that no entry has acted on.
   claim every day: Date {
     if time.days_between(@latest, day) >= 0 and @leaks_over_limit(day) { @is_over_limit }
   }
-  claim @history.has_none_after(@latest)
   claim every day: Date {
     if time.days_between(@latest, day) >= 0 and @is_chronic(day) { @history.deadline is not none }
   }
@@ -188,8 +193,34 @@ pub fn Circuit.record(edit self, date: Date, event: Event) fails Problem {
   }
 }
 
-// An overcharged circuit holds up to a quarter more than its capacity.
-fn Circuit.most_it_holds(self) -> Size { @capacity + @capacity / 4 }
+// Returns the standing on `today`, which can't be before the latest entry.
+pub fn Circuit.standing(self, today: Date) -> Standing fails Problem {
+  claim never panics
+  claim fails == (today < @latest)
+  claim if succeeds { @is_shown_by(result, today) }
+  claim if succeeds { @follows_refill_rules(result, today) }
+  claim if succeeds { @follows_outlook_rules(result, today) }
+
+  if today < @latest { fail Problem.too_early(@latest) }
+
+  leaked_in_year = @gas.leaked_in_year(today)
+  Standing {
+    ban: @ban(today),
+    leaked_in_year,
+    yearly_rate: share_of(@capacity, leaked_in_year),
+    unrepaired_rate: share_of(@capacity, unrepaired_in_year(leaked_in_year, @unrepaired_grams)),
+    limit: @policy.leak_limit_percent,
+    held: @gas.held,
+    top_up: @top_up(today, leaked_in_year),
+    shut_down: @shut_down,
+    repair: @repair_on(today),
+    schedule: @schedule_on(today),
+    outlook: @history.outlook(@policy, today),
+    findings: @findings,
+  }
+}
+
+// Recording an entry.
 
 fn Circuit.check(self, date: Date, event: Event) {
   if date < @latest { fail Problem.too_early(@latest) }
@@ -215,50 +246,8 @@ fn Circuit.check(self, date: Date, event: Event) {
   }
 }
 
-// The idle days that are over by `today`, and that the stored dates don't allow for yet. A retired
-// circuit owes nothing, so its dates stay as they were left.
-fn Circuit.idle_days(self, today: Date) -> IdleDays? {
-  since = try @shut_down
-
-  // The stored dates allow for the days before `latest`, so that's the first one left to count. But
-  // if the shutdown began on it, it had gas for part of the day and isn't idle.
-  had_gas_on_latest = since == @latest
-  first: time.Date = if had_gas_on_latest { days_after(@latest, 1) } else { @latest }
-  if first < today and not @is_retired { IdleDays { first, until: today } } else { none }
-}
-
-fn Circuit.repair_on(self, today: Date) -> Repair? {
-  claim never panics
-  claim (result is none) == (@repair is none)
-  claim if @repair is some(before) and result is some(after) { @moves_repair(before, after, today) }
-
-  idle = @idle_days(today) else return @repair
-  @repair?.postponed(idle)
-}
-
-fn Circuit.schedule_on(self, today: Date) -> Schedule {
-  claim never panics
-  claim @moves_schedule(@schedule, result, today)
-
-  idle = @idle_days(today) else return @schedule
-  @schedule.postponed(idle)
-}
-
-fn Circuit.pass_days(edit self, today: Date) {
-  proved require today >= @latest
-
-  claim identical(self, Circuit {
-    ..old self,
-    latest: today,
-    repair: (old self).repair_on(today),
-    schedule: (old self).schedule_on(today),
-  })
-
-  (repair, schedule) = (@repair_on(today), @schedule_on(today))
-  @repair = repair
-  @schedule = schedule
-  @latest = today
-}
+// An overcharged circuit holds up to a quarter more than its capacity.
+fn Circuit.most_it_holds(self) -> Size { @capacity + @capacity / 4 }
 
 fn Circuit.add_gas(edit self, date: Date, grams: Grams) {
   proved require date == @latest and @gas.year_total(date) + grams <= max_grams_in_year
@@ -343,6 +332,8 @@ fn Circuit.update_repair(edit self, date: Date, kind: Test, outcome: Outcome) {
   }
 }
 
+// What a standing shows. Recording an entry goes by some of these too.
+
 // The leakage that's held against the limit: what's in the last year, and came after the last
 // repair of a high rate.
 fn unrepaired_in_year(leaked_in_year: Size, leaked_since_repair: Size) -> Size {
@@ -373,29 +364,49 @@ fn Circuit.top_up(self, today: Date, leaked_in_year: Size) -> Size? {
   Size(min(@gas.held + new_gas, @capacity))
 }
 
-// Returns the standing on `today`, which can't be before the latest entry.
-pub fn Circuit.standing(self, today: Date) -> Standing fails Problem {
+// Moving the dates past idle days.
+
+// The idle days that are over by `today`, and that the stored dates don't allow for yet. A retired
+// circuit owes nothing, so its dates stay as they were left.
+fn Circuit.idle_days(self, today: Date) -> IdleDays? {
+  since = try @shut_down
+
+  // The stored dates allow for the days before `latest`, so that's the first one left to count. But
+  // if the shutdown began on it, it had gas for part of the day and isn't idle.
+  had_gas_on_latest = since == @latest
+  first: time.Date = if had_gas_on_latest { days_after(@latest, 1) } else { @latest }
+  if first < today and not @is_retired { IdleDays { first, until: today } } else { none }
+}
+
+fn Circuit.repair_on(self, today: Date) -> Repair? {
   claim never panics
-  claim fails == (today < @latest)
-  claim if succeeds { @is_shown_by(result, today) }
-  claim if succeeds { @follows_refill_rules(result, today) }
-  claim if succeeds { @follows_outlook_rules(result, today) }
+  claim (result is none) == (@repair is none)
+  claim if @repair is some(before) and result is some(after) { @moves_repair(before, after, today) }
 
-  if today < @latest { fail Problem.too_early(@latest) }
+  idle = @idle_days(today) else return @repair
+  @repair?.postponed(idle)
+}
 
-  leaked_in_year = @gas.leaked_in_year(today)
-  Standing {
-    ban: @ban(today),
-    leaked_in_year,
-    yearly_rate: share_of(@capacity, leaked_in_year),
-    unrepaired_rate: share_of(@capacity, unrepaired_in_year(leaked_in_year, @unrepaired_grams)),
-    limit: @policy.leak_limit_percent,
-    held: @gas.held,
-    top_up: @top_up(today, leaked_in_year),
-    shut_down: @shut_down,
-    repair: @repair_on(today),
-    schedule: @schedule_on(today),
-    outlook: @history.outlook(@policy, today),
-    findings: @findings,
-  }
+fn Circuit.schedule_on(self, today: Date) -> Schedule {
+  claim never panics
+  claim @moves_schedule(@schedule, result, today)
+
+  idle = @idle_days(today) else return @schedule
+  @schedule.postponed(idle)
+}
+
+fn Circuit.pass_days(edit self, today: Date) {
+  proved require today >= @latest
+
+  claim identical(self, Circuit {
+    ..old self,
+    latest: today,
+    repair: (old self).repair_on(today),
+    schedule: (old self).schedule_on(today),
+  })
+
+  (repair, schedule) = (@repair_on(today), @schedule_on(today))
+  @repair = repair
+  @schedule = schedule
+  @latest = today
 }
