@@ -129,20 +129,13 @@ pub fn top_up_is_the_most(untouched: Circuit, today: Date, grams: Grams) -> Bool
   has_started_something(before, refilled.standing(today))
 }
 
-// A circuit that may be refilled has an amount exactly when it has no repair open.
+// There's an amount exactly when refills are allowed and no repair is open. So nobody is shown one
+// while refills are refused.
 pub fn top_up_is_given(circuit: Circuit, today: Date) -> Bool fails circuits.Problem {
   claim if succeeds { result }
 
   standing = circuit.standing(today)
-  standing.ban is not none or (standing.top_up is not none) == (standing.repair is none)
-}
-
-// Nobody is shown a top-up amount while refills are refused.
-pub fn refusal_has_no_top_up(circuit: Circuit, today: Date) -> Bool fails circuits.Problem {
-  claim if succeeds { result }
-
-  standing = circuit.standing(today)
-  standing.ban is none or standing.top_up is none
+  (standing.top_up is not none) == (standing.ban is none and standing.repair is none)
 }
 
 // Counts the days on which a circuit had gas in it, from its entries alone. `days` are those before
@@ -370,35 +363,15 @@ pub fn waiting_lifts_no_ban(circuit: Circuit, today: Date, later: Date) -> Bool
     or circuit.standing(later).ban is not none
 }
 
-// Whatever is logged for an empty circuit, its repair stays open and its extra inspections go on.
-pub fn nothing_ends_while_shut_down(
-  untouched: Circuit,
-  date: Date,
-  event: Event,
-  later: Date,
-) -> Bool fails circuits.Problem {
-  claim if succeeds { result }
-
-  if untouched.shut_down is none { return true }
-
-  var circuit = copy untouched
-  circuit.record(date, event)
-  after = circuit.standing(later)
-  (untouched.repair is none or after.repair is not none)
-    and (untouched.schedule.regime is :normal or after.schedule.regime is not :normal)
-}
-
-// The same goes for a circuit with more than half of its gas out, even if no shutdown was logged.
-pub fn nothing_ends_while_gas_is_out(
-  untouched: Circuit,
-  date: Date,
-  event: Event,
-  later: Date,
-) -> Bool fails circuits.Problem {
+// Whatever is logged for a circuit that's shut down, or has more than half of its gas out, its
+// repair stays open and its extra inspections go on.
+pub fn nothing_ends_while_empty(untouched: Circuit, date: Date, event: Event, later: Date) -> Bool
+    fails circuits.Problem {
   claim if succeeds { result }
 
   before = untouched.standing(date)
-  if before.held <= untouched.capacity - before.held { return true }
+  is_empty = before.shut_down is not none or before.held > untouched.capacity - before.held
+  if not is_empty { return true }
 
   var circuit = copy untouched
   circuit.record(date, event)
