@@ -218,7 +218,7 @@ spec fn Circuit.follows_lapse_rules(self, before: Circuit, date: Date, event: Ev
 // The rules of `standing`.
 
 spec fn Circuit.is_shown_by(self, standing: Standing, today: Date) -> Bool {
-  // Only idle days since the latest entry move a date. proved.stet says how far each one does.
+  // Only idle days since the latest entry move a date. harms/shutdowns.stet says how far.
   dates_stay = if @shut_down is none or today == @latest {
     standing.repair == @repair and standing.schedule == @schedule
   }

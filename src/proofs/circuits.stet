@@ -1,4 +1,4 @@
-// The lemmas behind the claims about shutdowns in proved.stet.
+// The lemmas behind the claims in harms/gas.stet, for a circuit that's shut down.
 part of circuits
 
 // Counting idle days in two parts, before and after an entry, comes to the same dates.
