@@ -1,7 +1,7 @@
 // The library's front door: the standing of all of a firm's circuits, from one shared log.
 pub module
 
-part proofs/fleet, proofs/fleet_harms
+part proofs/fleet
 
 import json { Json }
 import ./circuits { Circuit, Standing }
@@ -122,7 +122,7 @@ pub fn survey(firm: Firm, log: [Entry], today: Date) -> Survey fails DuplicateCi
 }
 
 // The entries at these positions.
-spec fn pick(log: [Entry], indexes: [Int]) -> [Entry] {
+internal spec fn pick(log: [Entry], indexes: [Int]) -> [Entry] {
   require every index in indexes { 0 <= index < log.size }
 
   indexes.map(index => log[index])
@@ -130,7 +130,7 @@ spec fn pick(log: [Entry], indexes: [Int]) -> [Entry] {
 
 // What a circuit becomes when it's given those of the entries that have its name, or none if it
 // rejects one of them.
-spec fn replay(start: Circuit, name: Str, entries: [Entry]) -> Circuit? {
+internal spec fn replay(start: Circuit, name: Str, entries: [Entry]) -> Circuit? {
   claim if result is some(circuit) { circuit.policy == start.policy }
   claim if result is some(circuit) {
     every entry in entries {
@@ -163,7 +163,7 @@ spec fn Firm.accepts(self, entries: [Entry]) -> Bool {
 }
 
 // Returns the positions of the log's entries, in the order that they happened.
-fn order_of(log: [Entry]) -> List<Int> {
+internal fn order_of(log: [Entry]) -> List<Int> {
   // Each entry is there once. They go by date, and a day's stay in the log's order.
   claim is_permutation(result, range_list(0, log.size))
   claim every index in result { 0 <= index < log.size }
@@ -187,7 +187,7 @@ spec fn Firm.has_duplicate(self) -> Bool {
 }
 
 // A circuit before any entry: it has the firm's policy, apart from any limit of its own.
-spec fn unlogged(policy: Policy, equipment: Equipment) -> Circuit {
+internal spec fn unlogged(policy: Policy, equipment: Equipment) -> Circuit {
   own_policy = match equipment.leak_limit_percent {
     some(limit) => Policy { ..policy, leak_limit_percent: limit }
     none => policy

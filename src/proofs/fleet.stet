@@ -64,7 +64,7 @@ proof fn replay_ends_by(start: Circuit, name: Str, entries: [Entry], day: Date) 
   }
 }
 
-proof fn sorting_keeps_entries(log: [Entry]) {
+internal proof fn sorting_keeps_entries(log: [Entry]) {
   claim is_permutation(pick(log, order_of(log)), log)
 
   prove range_list(0, log.size).map(index => log[index]) == log

@@ -1,6 +1,6 @@
 // Harms that a survey must never do. They're worded from the firm and the log as they were given,
 // so they share none of the sorting and replaying that its own claims are stated with.
-part of fleet
+part of proved
 
 // No circuit that has begun is left out, or is held to a limit that isn't its own.
 pub proof fn own_limit_applies(firm: Firm, log: [Entry], today: Date, each: Equipment) {
@@ -54,7 +54,7 @@ pub proof fn only_own_entries_count(firm: Firm, log: [Entry], today: Date, each:
       and standing.repair is none
   }
 
-  sorting_keeps_entries(log)
+  fleet.sorting_keeps_entries(log)
   so_far = pick(log, order_of(log)).filter(entry => entry.date <= today)
   prove every entry in so_far { entry.circuit != each.name }
   prove replay(unlogged(firm.policy, each), each.name, so_far) == unlogged(firm.policy, each)
