@@ -128,18 +128,28 @@ pub fn late_repair_runs_out(start: Circuit, tested: Date, log: [(Date, Event)], 
 
   var circuit = copy start
   circuit.record(tested, :tested(:initial, :passed))
-  var tally = Tally(circuit)
+  runs_out_within(start.policy.follow_up_days, circuit, log, today)
+}
+
+// The rest of that claim. The prover finds it much more easily without the entry that came first.
+fn runs_out_within(days: Int, start: Circuit, log: [(Date, Event)], today: Date) -> Bool
+    fails circuits.Problem {
+  proved require start.repair?.last_follow_up is some(last)
+    and time.days_between(start.latest, last) <= days
+
+  claim if succeeds { result }
+
+  var circuit = copy start, tally = Tally(start)
   for (date, event) in log {
     invariant tally.follows(circuit)
-    invariant circuit.repair?.last_follow_up is some(last)
-      and tally.comes_by(last, start.policy.follow_up_days)
+    invariant circuit.repair?.last_follow_up is some(last) and tally.comes_by(last, days)
 
     circuit.record(date, event)
     tally.record(date, event)
     if circuit.repair is none { return true }
   }
 
-  circuit.standing(today).ban is not none or tally.days_before(today) <= start.policy.follow_up_days
+  circuit.standing(today).ban is not none or tally.days_before(today) <= days
 }
 
 // In a circuit's whole life, no repair closes if a refill left the circuit over its limit more than
