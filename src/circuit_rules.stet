@@ -68,7 +68,7 @@ spec fn Circuit.follows_deadline_rules(self, before: Circuit, date: Date, event:
   // nothing.
   open_repair_keeps_dates = if before.repair_on(date) is some(open) and @repair is some(repair) {
     if @is_high_top_up(before, date, event)
-        and open.next is :follow_up_test(missed, _, recharge_by)
+        and open.next is :follow_up_test(due: missed, .., recharge_by: recharge_by)
         and date > recharge_by {
       repair.opened == open.opened
         and repair.next is :work
@@ -102,7 +102,7 @@ spec fn Circuit.follows_step_rules(self, before: Circuit, date: Date, event: Eve
     :repaired => next is some(:initial_test)
     :tested(_, :failed) => next is some(:work)
     :tested(:initial, :passed) if owed is some(:initial_test) => {
-      next is some(:follow_up_test(due, tested, recharge_by))
+      next is some(:follow_up_test(due: due, tested: tested, recharge_by: recharge_by))
         and tested == date
         and time.days_between(date, recharge_by) == @policy.follow_up_days
         and if last_follow_up is some(last) {
@@ -111,7 +111,7 @@ spec fn Circuit.follows_step_rules(self, before: Circuit, date: Date, event: Eve
           time.days_between(date, due) == @policy.follow_up_days
         }
     }
-    :tested(:follow_up, :passed) if before.can_pass() and owed is some(:follow_up_test(_, _, _)) =>
+    :tested(:follow_up, :passed) if before.can_pass() and owed is some(:follow_up_test(..)) =>
       next is none
     :added(_) => next == owed or next is some(:work)
     else => next == owed
@@ -270,8 +270,8 @@ spec fn Circuit.moves(self, date: time.Date, moved: time.Date, today: Date) -> B
 spec fn Circuit.moves_repair(self, before: Repair, after: Repair, today: Date) -> Bool {
   after.opened == before.opened
     and @moves(before.deadline, after.deadline, today)
-    and if before.next is :follow_up_test(due, tested, recharge_by) {
-      after.next is :follow_up_test(new_due, new_tested, new_recharge_by)
+    and if before.next is :follow_up_test(due: due, tested: tested, recharge_by: recharge_by) {
+      after.next is :follow_up_test(due: new_due, tested: new_tested, recharge_by: new_recharge_by)
         and @moves(due, new_due, today)
         and new_tested == tested
         and @moves(recharge_by, new_recharge_by, today)
@@ -338,7 +338,7 @@ spec fn Circuit.lapse_in(self, date: Date, event: Event) -> Lapse? {
     :tested(kind, :passed) if kind is :follow_up | :inspection and @gas.held * 2 > @capacity =>
       :test_while_gas_is_out(kind)
     :tested(:initial, :passed) if owed is not some(:initial_test) => :test_out_of_turn(:initial)
-    :tested(:follow_up, :passed) if owed is not some(:follow_up_test(_, _, _)) =>
+    :tested(:follow_up, :passed) if owed is not some(:follow_up_test(..)) =>
       :test_out_of_turn(:follow_up)
     else => none
   }
@@ -367,5 +367,5 @@ spec fn Circuit.is_chronic(self, date: Date) -> Bool {
 }
 
 spec fn is_overdue(repair: Repair, today: Date) -> Bool {
-  if repair.next is :follow_up_test(due, _, _) { today > due } else { today > repair.deadline }
+  if repair.next is :follow_up_test(due: due, ..) { today > due } else { today > repair.deadline }
 }

@@ -90,7 +90,7 @@ pub type Circuit {
     repair.deadline < @latest
       and repair.deadline < last
       and time.days_between(@latest, last) <= @policy.follow_up_days
-      and (repair.next is not :follow_up_test(_, _, _) or repair.due() == last)
+      and (repair.next is not :follow_up_test(..) or repair.due() == last)
   }
   // Nothing has happened since the latest entry.
   claim if @shut_down is some(since) { since <= @latest }
@@ -99,7 +99,7 @@ pub type Circuit {
   claim if @repair is some(repair) {
     time.days_between(@latest, repair.deadline) <= @policy.repair_days
   }
-  claim if @repair?.next is some(:follow_up_test(due, _, recharge_by)) {
+  claim if @repair?.next is some(:follow_up_test(due: due, .., recharge_by: recharge_by)) {
     due <= recharge_by and time.days_between(@latest, recharge_by) <= @policy.follow_up_days
   }
   claim time.days_between(@latest, @schedule.due) <= @policy.inspection_days

@@ -139,7 +139,7 @@ test "gas that's put back calls for no new work, and a gram more does, under the
     (20, :recovered(500)),
     (20, :added(500)),
   ])
-  expect circuit.repair?.next == :follow_up_test(day(11), day(1), day(11))
+  expect circuit.repair?.next == :follow_up_test(due: day(11), tested: day(1), recharge_by: day(11))
 
   // This one is out of turn, so it doesn't make the work any newer.
   circuit.record(day(20), :tested(:initial, :passed))
@@ -173,7 +173,8 @@ test "tests in the wrong order don't close a repair, and the early one is report
     (1, :tested(:follow_up, :passed)),
     (1, :tested(:initial, :passed)),
   ]).standing(day(1))
-  expect standing.repair?.next == :follow_up_test(day(11), day(1), day(11))
+  expect standing.repair?.next
+    == :follow_up_test(due: day(11), tested: day(1), recharge_by: day(11))
   expect standing.findings == [Finding { date: day(1), lapse: :test_out_of_turn(:follow_up) }]
 }
 
@@ -347,7 +348,8 @@ test "the time for a recharge moves even if the last follow-up date has passed" 
     (100, :added(1)),
     (110, :added(1)),
   ])
-  expect circuit.repair?.next == :follow_up_test(day(41), day(60), day(110))
+  expect circuit.repair?.next
+    == :follow_up_test(due: day(41), tested: day(60), recharge_by: day(110))
   expect circuit.standing(day(110)).ban == :repair_overdue
 
   circuit.record(day(111), :added(1))

@@ -130,7 +130,11 @@ fn Model.next_step(self, job: Job) -> Step? {
 
   tested = since[initial].day
   recharge_by = @end_of(tested, @policy.follow_up_days)
-  Step.follow_up_test(day(@last_follow_up(job) else recharge_by), day(tested), day(recharge_by))
+  Step.follow_up_test(
+    due: day(@last_follow_up(job) else recharge_by),
+    tested: day(tested),
+    recharge_by: day(recharge_by),
+  )
 }
 
 fn Model.repair(self) -> Repair? {
@@ -151,7 +155,7 @@ fn Model.ban(self, today: Int) -> Ban? {
   if @is_retired() { return :retired }
   if @replace_by is some(deadline) and deadline < today { return :replacement_overdue }
   repair = try @repair()
-  due = if repair.next is :follow_up_test(date, _, _) { date } else { repair.deadline }
+  due = if repair.next is :follow_up_test(due: date, ..) { date } else { repair.deadline }
   if due < day(today) { :repair_overdue } else { none }
 }
 
@@ -212,7 +216,7 @@ fn Model.record(edit self, today: Int, event: Event) {
   }
 
   if (event is :tested(:initial, :passed) and owed is not some(:initial_test))
-      or (event is :tested(:follow_up, :passed) and owed is not some(:follow_up_test(_, _, _))) {
+      or (event is :tested(:follow_up, :passed) and owed is not some(:follow_up_test(..))) {
     if event is :tested(kind, _) {
       @findings.push(Finding { date: day(today), lapse: :test_out_of_turn(kind) })
     }
@@ -230,7 +234,7 @@ fn Model.record(edit self, today: Int, event: Event) {
       @jobs[last].initials.push(at)
     }
 
-    if is_over and owed is some(:follow_up_test(missed, _, _)) {
+    if is_over and owed is some(:follow_up_test(due: missed, ..)) {
       is_old =
         job.initials.all(initial => today > @end_of(@log[initial].day, @policy.follow_up_days))
       if is_old { @jobs[last].sent_back.push((at, missed)) }

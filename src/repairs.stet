@@ -7,12 +7,21 @@ import ./idle { IdleDays }
 import ./policy { Policy }
 import ./units { Date, days_after }
 
-// What an open repair needs next. `tested` is the day of the latest initial test that counted, and
-// `recharge_by` is the last on which a top-up over the limit can follow it without new work.
+// What an open repair needs next. Label a follow-up test's dates wherever they're given or matched,
+// since the compiler checks a label against its place.
 pub type Step =
   | work
   | initial_test
-  | follow_up_test(due: time.Date, tested: Date, recharge_by: time.Date)
+  | follow_up_test(
+    // The last day on which the follow-up test is on time.
+    due: time.Date,
+    // The day of the latest initial test that counted. No rule goes by it, and idle days don't move
+    // it. It's here for library callers, who may show it, and whose patterns expect three dates.
+    tested: Date,
+    // The last day on which a top-up over the limit calls for no new work. It's the same as `due`,
+    // unless the repair's last follow-up date came first.
+    recharge_by: time.Date,
+  )
 
 pub data Repair {
   opened: Date,
@@ -28,7 +37,7 @@ pub data Repair {
 pub fn Repair.due(self) -> time.Date {
   match @next {
     :work | :initial_test => @deadline
-    :follow_up_test(due, _, _) => due
+    :follow_up_test(due: due, ..) => due
   }
 }
 
@@ -47,8 +56,8 @@ internal fn Repair.postponed(self, idle: IdleDays) -> Repair {
     deadline: idle.move(@deadline),
     next: match @next {
       :work | :initial_test => @next
-      :follow_up_test(due, tested, recharge_by) =>
-        :follow_up_test(idle.move(due), tested, idle.move(recharge_by))
+      :follow_up_test(due: due, tested: tested, recharge_by: recharge_by) =>
+        :follow_up_test(due: idle.move(due), tested: tested, recharge_by: idle.move(recharge_by))
     },
     last_follow_up: @last_follow_up.map(last => idle.move(last)),
   }
@@ -66,7 +75,7 @@ fn open_or_new(open: Repair?, policy: Policy, today: Date) -> Repair {
 // date may have passed before the test was even done.
 internal fn after_high_rate(open: Repair?, policy: Policy, today: Date) -> Repair {
   repair = open_or_new(open, policy, today)
-  :follow_up_test(due, _, recharge_by) = repair.next else return repair
+  :follow_up_test(due: due, .., recharge_by: recharge_by) = repair.next else return repair
   if today <= recharge_by { return repair }
 
   // If the repair went back to a later deadline, the top-up would lift its own refusal.
@@ -107,7 +116,7 @@ fn after_initial_test(repair: Repair, policy: Policy, today: Date) -> Repair {
   due = repair.last_follow_up else recharge_by
   Repair {
     ..repair,
-    next: :follow_up_test(due, today, recharge_by),
+    next: :follow_up_test(due: due, tested: today, recharge_by: recharge_by),
     last_follow_up: if today > repair.deadline { due } else { none },
   }
 }

@@ -3,9 +3,12 @@ import ./helpers { day, firm }
 // A repair that opened on day 0.
 fn needing(next: Step) -> Repair { Repair { opened: day(0), deadline: day(30), next } }
 
-fn any_step() -> Step {
-  each(Step.work, Step.initial_test, Step.follow_up_test(day(16), day(6), day(16)))
+// What's owed after an initial test that passed on day 6.
+fn follow_up_by_16() -> Step {
+  :follow_up_test(due: day(16), tested: day(6), recharge_by: day(16))
 }
+
+fn any_step() -> Step { each(Step.work, Step.initial_test, follow_up_by_16()) }
 
 test "a repair closes after the work and both tests" {
   opened = after_high_rate(none, firm, day(0))
@@ -15,7 +18,7 @@ test "a repair closes after the work and both tests" {
   expect worked == needing(:initial_test) and worked.due() == day(30)
 
   tested = after_test(worked, firm, day(6), :initial, :passed)
-  expect tested == needing(:follow_up_test(day(16), day(6), day(16))) and tested?.due() == day(16)
+  expect tested == needing(follow_up_by_16()) and tested?.due() == day(16)
   expect after_test(tested, firm, day(7), :follow_up, :passed) is none
 }
 
@@ -29,24 +32,27 @@ test "the first initial test after the deadline sets the last follow-up date" {
   today = day(each(35, 41, 42, 900))
   failed = after_test(late, firm, today, each(Test.all), :failed)
   later = after_test(after_work(failed, firm, today), firm, today, :initial, :passed)
-  expect later?.next is some(:follow_up_test(_, _, _)) and later?.due() == day(41)
+  expect later?.next is some(:follow_up_test(..)) and later?.due() == day(41)
   expect after_test(later, firm, today, :follow_up, :passed) is none
 }
 
 test "a high rate calls for new work from the day after the follow-up test was due" {
-  waiting = needing(:follow_up_test(day(16), day(6), day(16)))
+  waiting = needing(follow_up_by_16())
   expect after_high_rate(waiting, firm, day(16)) == waiting
   expect after_high_rate(waiting, firm, day(17)) == Repair { ..needing(:work), deadline: day(16) }
 }
 
 test "a missed follow-up date that's after the deadline doesn't replace it" {
-  expect after_high_rate(needing(:follow_up_test(day(35), day(25), day(35))), firm, day(36))
-    == needing(:work)
+  expect after_high_rate(
+    needing(:follow_up_test(due: day(35), tested: day(25), recharge_by: day(35))),
+    firm,
+    day(36),
+  ) == needing(:work)
 }
 
 test "past the last follow-up date, the recharge is still counted from the latest initial test" {
   waiting = Repair {
-    ..needing(:follow_up_test(day(50), day(70), day(80))),
+    ..needing(:follow_up_test(due: day(50), tested: day(70), recharge_by: day(80))),
     last_follow_up: day(50),
   }
 
@@ -59,8 +65,8 @@ test "a test that passes out of turn changes nothing" {
     (Step.work, Test.initial),
     (Step.work, Test.follow_up),
     (Step.initial_test, Test.follow_up),
-    (Step.follow_up_test(day(16), day(6), day(16)), Test.initial),
-    (Step.follow_up_test(day(16), day(6), day(16)), Test.inspection),
+    (follow_up_by_16(), Test.initial),
+    (follow_up_by_16(), Test.inspection),
   )
   expect after_test(needing(next), firm, day(9), kind, :passed) == needing(next)
   expect after_test(none, firm, day(9), kind, :passed) is none

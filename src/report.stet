@@ -114,7 +114,7 @@ fn owed(repair: Repair, today: time.Date) -> Text {
   step = match repair.next {
     :work => "repair and initial test"
     :initial_test => "initial test"
-    :follow_up_test(_, _, _) => "follow-up test"
+    :follow_up_test(..) => "follow-up test"
   }
 
   "{step}, {due(repair.due(), today)} (opened {repair.opened})"

@@ -100,7 +100,7 @@ fn telling_days(standing: Standing) -> List<time.Date> {
   if standing.outlook is :replace_by(deadline) { days.push(deadline) }
   if standing.repair is some(repair) {
     days.push(repair.deadline)
-    if repair.next is :follow_up_test(date, _, _) { days.push(date) }
+    if repair.next is :follow_up_test(due: date, ..) { days.push(date) }
   }
 
   days + days.filter_map(date => date.plus_days(1))
@@ -119,7 +119,7 @@ test "a circuit in service shows each of its dates, as overdue just when it has 
     }
 
     if standing.repair is some(repair) {
-      date = if repair.next is :follow_up_test(own, _, _) { own } else { repair.deadline }
+      date = if repair.next is :follow_up_test(due: own, ..) { own } else { repair.deadline }
       expect_due(values_of(text, "Owed")[0], date, today)
     }
   }

@@ -81,17 +81,17 @@ pub fn shutdowns_buy_no_follow_up_days(start: Circuit, log: [(Date, Event)], tod
     fails circuits.Problem {
   claim if succeeds { result }
 
-  some(:follow_up_test(first_due, _, _)) = start.repair?.next else return true
+  some(:follow_up_test(due: first_due, ..)) = start.repair?.next else return true
   days_left = time.days_between(start.latest, first_due)
   var circuit = copy start, tally = Tally(start)
   for (date, event) in log {
     invariant tally.follows(circuit)
-    invariant circuit.repair?.next is some(:follow_up_test(due, _, _))
+    invariant circuit.repair?.next is some(:follow_up_test(due: due, ..))
       and tally.comes_by(due, days_left)
 
     circuit.record(date, event)
     tally.record(date, event)
-    if circuit.repair?.next is not some(:follow_up_test(_, _, _)) { return true }
+    if circuit.repair?.next is not some(:follow_up_test(..)) { return true }
   }
 
   circuit.standing(today).repair is some(repair)
@@ -166,7 +166,7 @@ pub fn old_work_closes_nothing(
   var latest_test = 0, has_new_leak = false
   for (date, event) in log {
     invariant circuit.policy == policy and tally.follows(circuit)
-    invariant if circuit.repair?.next is some(:follow_up_test(_, _, recharge_by)) {
+    invariant if circuit.repair?.next is some(:follow_up_test(.., recharge_by: recharge_by)) {
       tally.comes_by(recharge_by, latest_test + policy.follow_up_days) and not has_new_leak
     }
 
@@ -174,7 +174,7 @@ pub fn old_work_closes_nothing(
     circuit.record(date, event)
     tally.record(date, event)
     after = circuit.standing(date)
-    prove if before.repair?.next is some(:follow_up_test(_, _, recharge_by)) {
+    prove if before.repair?.next is some(:follow_up_test(.., recharge_by: recharge_by)) {
       tally.comes_by(recharge_by, latest_test + policy.follow_up_days) and not has_new_leak
     }
 

@@ -33,8 +33,12 @@ pub fn idle_day_moves_each_date(circuit: Circuit, day: Date, next_day: Date) -> 
   }
 
   step_moves = match (repair.next, moved.next) {
-    (:follow_up_test(due, tested, recharge), :follow_up_test(new_due, new_tested, new_recharge)) =>
-      moves_on(day, due, new_due) and new_tested == tested and moves_on(day, recharge, new_recharge)
+    (
+      :follow_up_test(due: due, tested: tested, recharge_by: recharge),
+      :follow_up_test(due: new_due, tested: new_tested, recharge_by: new_recharge),
+    ) => moves_on(day, due, new_due)
+      and new_tested == tested
+      and moves_on(day, recharge, new_recharge)
     else => moved.next == repair.next
   }
 

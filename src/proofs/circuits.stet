@@ -24,10 +24,10 @@ pub proof fn idle_days_add_up(before: Circuit, after: Circuit, day: Date) {
       one_date(before, after, day, a, b, c, d)
     }
 
-    if start.next is :follow_up_test(due_a, _, recharge_a)
-        and middle.next is :follow_up_test(due_b, _, recharge_b)
-        and one.next is :follow_up_test(due_c, _, recharge_c)
-        and other.next is :follow_up_test(due_d, _, recharge_d) {
+    if start.next is :follow_up_test(due: due_a, .., recharge_by: recharge_a)
+        and middle.next is :follow_up_test(due: due_b, .., recharge_by: recharge_b)
+        and one.next is :follow_up_test(due: due_c, .., recharge_by: recharge_c)
+        and other.next is :follow_up_test(due: due_d, .., recharge_by: recharge_d) {
       one_date(before, after, day, due_a, due_b, due_c, due_d)
       one_date(before, after, day, recharge_a, recharge_b, recharge_c, recharge_d)
     }
