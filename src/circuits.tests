@@ -1,11 +1,4 @@
-import ./helpers { day, firm }
-
-// A circuit of 10 kg, whose limit is 1,000 g a year, after these entries.
-fn after(log: [(Int, Event)]) -> Circuit {
-  var circuit = Circuit.new(firm, 10_000, day(0))
-  for (number, event) in log { circuit.record(day(number), event) }
-  circuit
-}
+import ./helpers { circuit_after, day, usual_policy }
 
 fn Circuit.repair_fully(edit self, number: Int) {
   @record(day(number), :repaired)
@@ -14,7 +7,7 @@ fn Circuit.repair_fully(edit self, number: Int) {
 }
 
 test "small top-ups add up, and one gram over the limit opens a repair" {
-  var circuit = after([(0, :added(400)), (100, :added(600))])
+  var circuit = circuit_after([(0, :added(400)), (100, :added(600))])
   expect circuit.standing(day(100)).yearly_rate == 10 and circuit.repair is none
 
   circuit.record(day(364), :added(1))
@@ -23,26 +16,26 @@ test "small top-ups add up, and one gram over the limit opens a repair" {
 }
 
 test "top-ups a year apart don't add up" {
-  expect after([(0, :added(1000)), (365, :added(1000))]).repair is none
+  expect circuit_after([(0, :added(1000)), (365, :added(1000))]).repair is none
 }
 
 test "a whole charge that's put back opens nothing" {
-  circuit = after([(0, :recovered(10_000)), (3, :added(10_000))])
+  circuit = circuit_after([(0, :recovered(10_000)), (3, :added(10_000))])
   expect circuit.standing(day(3)).leaked_in_year == 0 and circuit.repair is none
 }
 
 test "another refill leaves the deadline alone" {
-  circuit = after([(0, :added(2000)), (each(0, 29, 31, 900), :added(2000))])
+  circuit = circuit_after([(0, :added(2000)), (each(0, 29, 31, 900), :added(2000))])
   expect circuit.repair?.deadline == day(30)
 }
 
 test "a repair stays open after its leakage is a year old" {
-  standing = after([(0, :added(2000))]).standing(day(400))
+  standing = circuit_after([(0, :added(2000))]).standing(day(400))
   expect standing.yearly_rate == 0 and standing.repair?.deadline == day(30)
 }
 
 test "work counts even if the recharge that shows the rate comes after it" {
-  circuit = after([
+  circuit = circuit_after([
     (0, :recovered(7000)),
     (0, :repaired),
     (0, :tested(:initial, :passed)),
@@ -54,7 +47,7 @@ test "work counts even if the recharge that shows the rate comes after it" {
 }
 
 test "a leak that was repaired isn't held against the limit again" {
-  var circuit = after([(0, :added(2000))])
+  var circuit = circuit_after([(0, :added(2000))])
   circuit.repair_fully(0)
   circuit.record(day(0), :added(1000))
   standing = circuit.standing(day(0))
@@ -62,20 +55,20 @@ test "a leak that was repaired isn't held against the limit again" {
 }
 
 test "a repair below the limit doesn't restart the count" {
-  var circuit = after([(0, :added(900))])
+  var circuit = circuit_after([(0, :added(900))])
   circuit.repair_fully(1)
   circuit.record(day(2), :added(900))
   expect circuit.repair?.opened == day(2)
 }
 
 test "gas that's added in place of written-off gas is leakage" {
-  standing =
-    after([(0, :recovered(3000)), (1, :written_off(1200)), (2, :added(3000))]).standing(day(2))
+  standing = circuit_after([(0, :recovered(3000)), (1, :written_off(1200)), (2, :added(3000))])
+    .standing(day(2))
   expect standing.leaked_in_year == 1200 and standing.repair?.opened == day(2)
 }
 
 test "an impossible entry is rejected" {
-  var circuit = after([(5, :recovered(9000))])
+  var circuit = circuit_after([(5, :recovered(9000))])
   expect circuit.record(day(4), :repaired) fails :too_early(_)
   expect circuit.standing(day(4)) fails :too_early(_)
   expect circuit.record(day(5), :recovered(3501)) fails :more_than_it_holds(3500)
@@ -84,7 +77,7 @@ test "an impossible entry is rejected" {
 }
 
 test "the largest yearly leakage has a rate, and a gram more is rejected" {
-  var circuit = Circuit.new(firm, 800_000_000, day(0))
+  var circuit = Circuit.new(usual_policy, 800_000_000, day(0))
   for _ in 0..100_000 { circuit.record(day(0), :added(1_000_000_000)) }
   expect circuit.standing(day(0)).yearly_rate == 12_500_000
   expect circuit.record(day(0), :added(1)) fails :too_much_gas
@@ -95,7 +88,7 @@ test "the largest yearly leakage has a rate, and a gram more is rejected" {
 
 // If it did, 721 such years would overflow.
 test "the largest yearly leakage doesn't pile up under a repair that never closes" {
-  var circuit = Circuit.new(firm, 800_000_000, day(0))
+  var circuit = Circuit.new(usual_policy, 800_000_000, day(0))
   for year in 0..2 {
     for _ in 0..100_000 { circuit.record(day(year * 365), :added(1_000_000_000)) }
   }
@@ -104,13 +97,14 @@ test "the largest yearly leakage doesn't pile up under a repair that never close
 }
 
 test "a refill is allowed up to the deadline, and not after it" {
-  circuit = after([(0, :added(2000)), (1, :repaired)])
+  circuit = circuit_after([(0, :added(2000)), (1, :repaired)])
   expect circuit.standing(day(30)).ban is none
   expect circuit.standing(day(31)).ban == :repair_overdue
 }
 
 test "a late repair may be recharged for its follow-up test, until that's overdue too" {
-  var circuit = after([(0, :added(2000)), (50, :repaired), (50, :tested(:initial, :passed))])
+  var circuit =
+    circuit_after([(0, :added(2000)), (50, :repaired), (50, :tested(:initial, :passed))])
   expect circuit.standing(day(60)).ban is none
   expect circuit.standing(day(61)).ban == :repair_overdue
 
@@ -119,7 +113,7 @@ test "a late repair may be recharged for its follow-up test, until that's overdu
 }
 
 test "work and an initial test every ten days don't keep refills allowed" {
-  var circuit = after([(0, :added(1250))])
+  var circuit = circuit_after([(0, :added(1250))])
   for number in 0..360 by 10 {
     circuit.record(day(number), :repaired)
     circuit.record(day(number), :tested(:initial, :passed))
@@ -132,7 +126,7 @@ test "work and an initial test every ten days don't keep refills allowed" {
 }
 
 test "gas that's put back calls for no new work, and a gram more does, under the same leak" {
-  var circuit = after([
+  var circuit = circuit_after([
     (0, :added(2000)),
     (1, :repaired),
     (1, :tested(:initial, :passed)),
@@ -149,7 +143,7 @@ test "gas that's put back calls for no new work, and a gram more does, under the
 }
 
 test "new work or a failed test lifts the refusal for a follow-up test, up to the deadline" {
-  circuit = after([
+  circuit = circuit_after([
     (0, :repaired),
     (0, :tested(:initial, :passed)),
     (20, each(Event.repaired, Event.tested(:follow_up, :failed))),
@@ -159,15 +153,19 @@ test "new work or a failed test lifts the refusal for a follow-up test, up to th
 }
 
 test "a banned refill still counts, and is reported without the gas that was put back" {
-  standing = after([(0, :added(2000)), (40, :recovered(500)), (40, :added(300)), (41, :added(900))])
-    .standing(day(41))
+  standing = circuit_after([
+    (0, :added(2000)),
+    (40, :recovered(500)),
+    (40, :added(300)),
+    (41, :added(900)),
+  ]).standing(day(41))
   expect standing.leaked_in_year == 2700
   expect standing.findings
     == [Finding { date: day(41), lapse: :banned_refill(700, :repair_overdue) }]
 }
 
 test "tests in the wrong order don't close a repair, and the early one is reported" {
-  standing = after([
+  standing = circuit_after([
     (0, :added(2000)),
     (1, :repaired),
     (1, :tested(:follow_up, :passed)),
@@ -180,21 +178,21 @@ test "tests in the wrong order don't close a repair, and the early one is report
 
 // Goes over the limit on day 0 and is repaired on day 10, so its quiet period ends on day 190.
 fn repaired_leaker() -> Circuit {
-  var circuit = after([(0, :added(2000))])
+  var circuit = circuit_after([(0, :added(2000))])
   circuit.repair_fully(10)
   circuit
 }
 
 test "normal inspections are a year apart" {
-  expect after([]).schedule == Schedule { regime: :normal, due: day(365) }
-  expect after([(300, :tested(:inspection, each(Outcome.all)))]).schedule
+  expect circuit_after([]).schedule == Schedule { regime: :normal, due: day(365) }
+  expect circuit_after([(300, :tested(:inspection, each(Outcome.all)))]).schedule
     == Schedule { regime: :normal, due: day(665) }
 }
 
 test "a high rate brings the next inspection forward, and never puts it off" {
-  expect after([(10, :added(2000)), (50, :added(2000))]).schedule
+  expect circuit_after([(10, :added(2000)), (50, :added(2000))]).schedule
     == Schedule { regime: :extra_during_repair, due: day(100) }
-  expect after([(360, :added(2000))]).schedule.due == day(365)
+  expect circuit_after([(360, :added(2000))]).schedule.due == day(365)
 }
 
 test "inspections return to normal when one passes after the quiet period" {
@@ -224,7 +222,7 @@ test "a new leak starts the quiet period again" {
 
 // A circuit that went over its limit on each of these days, and was repaired at once.
 fn leaking_on(numbers: [Int]) -> Circuit {
-  var circuit = after([])
+  var circuit = circuit_after([])
   for number in numbers {
     circuit.record(day(number), :added(2000))
     circuit.repair_fully(number)
@@ -242,7 +240,7 @@ test "the second leak calls for a plan, which lapses, and the third sets a deadl
 }
 
 test "refills under one repair are one leak, until the loss is chronic" {
-  var circuit = after([(0, :added(5000)), (1, :added(5000)), (2, :added(2500))])
+  var circuit = circuit_after([(0, :added(5000)), (1, :added(5000)), (2, :added(2500))])
   expect circuit.standing(day(2)).outlook == :keep
 
   circuit.record(day(3), :added(1))
@@ -257,7 +255,7 @@ test "later leaks and repairs don't move a replacement, and refills stop when it
 }
 
 test "a retired circuit can only be emptied, and retiring it closes no repair" {
-  var circuit = after([(0, :added(2000)), (1, :retired), (2, :recovered(8000))])
+  var circuit = circuit_after([(0, :added(2000)), (1, :retired), (2, :recovered(8000))])
   expect circuit.standing(day(2)).ban == :retired and circuit.repair is not none
   expect circuit.record(
     day(3),
@@ -266,7 +264,8 @@ test "a retired circuit can only be emptied, and retiring it closes no repair" {
 }
 
 test "a shutdown moves no gas, and lasts until any is added" {
-  var circuit = after([(1, :recovered(500)), (2, :shut_down), (3, :recovered(100)), (3, :repaired)])
+  var circuit =
+    circuit_after([(1, :recovered(500)), (2, :shut_down), (3, :recovered(100)), (3, :repaired)])
   expect circuit.standing(day(9)).shut_down == day(2) and circuit.standing(day(9)).held == 600
   expect circuit.record(day(9), :shut_down) fails :already_shut_down(since) and since == day(2)
 
@@ -278,7 +277,7 @@ test "a shutdown moves no gas, and lasts until any is added" {
 }
 
 test "a follow-up test closes a repair only after the recharge" {
-  var circuit = after([(0, :shut_down), (0, :repaired), (0, :tested(:initial, :passed))])
+  var circuit = circuit_after([(0, :shut_down), (0, :repaired), (0, :tested(:initial, :passed))])
   circuit.record(day(0), :tested(:follow_up, :passed))
   expect circuit.repair?.due() == day(10)
 
@@ -312,7 +311,7 @@ test "an inspection ends no extra ones with more than half of the gas out, but d
 }
 
 test "with the gas out and no shutdown, other entries count as usual, and no date moves" {
-  standing = after([
+  standing = circuit_after([
     (0, :recovered(10_000)),
     (1, :tested(:inspection, :failed)),
     (2, :repaired),
@@ -324,7 +323,7 @@ test "with the gas out and no shutdown, other entries count as usual, and no dat
 
 test "only whole days of a shutdown move a date, and only once they're over" {
   (today, deadline) = each((10, 30), (11, 30), (12, 31), (500, 519))
-  var circuit = after([(0, :added(2000)), (10, :shut_down)])
+  var circuit = circuit_after([(0, :added(2000)), (10, :shut_down)])
   expect circuit.standing(day(today)).repair?.deadline == day(deadline)
 
   circuit.record(day(today), :added(1))
@@ -333,12 +332,13 @@ test "only whole days of a shutdown move a date, and only once they're over" {
 }
 
 test "a shutdown on a deadline's own day is too late to move it" {
-  expect after([(0, :added(2000)), (29, :shut_down)]).standing(day(900)).ban is none
-  expect after([(0, :added(2000)), (30, :shut_down)]).standing(day(31)).ban == :repair_overdue
+  expect circuit_after([(0, :added(2000)), (29, :shut_down)]).standing(day(900)).ban is none
+  expect circuit_after([(0, :added(2000)), (30, :shut_down)]).standing(day(31)).ban
+    == :repair_overdue
 }
 
 test "the time for a recharge moves even if the last follow-up date has passed" {
-  var circuit = after([
+  var circuit = circuit_after([
     (0, :added(2000)),
     (31, :repaired),
     (31, :tested(:initial, :passed)),
@@ -357,12 +357,12 @@ test "the time for a recharge moves even if the last follow-up date has passed" 
 }
 
 test "a retired circuit's dates stop moving" {
-  standing = after([(0, :added(2000)), (1, :shut_down), (12, :retired)]).standing(day(500))
+  standing = circuit_after([(0, :added(2000)), (1, :shut_down), (12, :retired)]).standing(day(500))
   expect standing.repair?.deadline == day(40) and standing.shut_down == day(1)
 }
 
 test "the longest periods still fit after the longest shutdown" {
-  longest = Policy { ..firm, repair_days: 36_500, inspection_days: 36_500 }
+  longest = Policy { ..usual_policy, repair_days: 36_500, inspection_days: 36_500 }
   first = time.Date { year: 0, month: 1, day: 1 }
   var circuit = Circuit.new(longest, 10_000, first)
   circuit.record(first, :repaired)
@@ -373,7 +373,7 @@ test "the longest periods still fit after the longest shutdown" {
 }
 
 test "the top-up amount opens no repair, and a gram more does" {
-  var circuit = after([(0, :added(400)), (1, :recovered(2000))])
+  var circuit = circuit_after([(0, :added(400)), (1, :recovered(2000))])
   expect circuit.standing(day(2)).top_up == 2600
 
   circuit.record(day(2), :added(2600))
@@ -384,11 +384,11 @@ test "the top-up amount opens no repair, and a gram more does" {
 }
 
 test "a retired circuit has no top-up amount, even if all its gas is waiting" {
-  expect after([(0, :recovered(10_000)), (0, :retired)]).standing(day(0)).top_up is none
+  expect circuit_after([(0, :recovered(10_000)), (0, :retired)]).standing(day(0)).top_up is none
 }
 
 test "the top-up amount keeps to a chronic rate that's below the leak limit" {
-  var circuit = Circuit.new(Policy { ..firm, chronic_percent: 4 }, 10_000, day(0))
+  var circuit = Circuit.new(Policy { ..usual_policy, chronic_percent: 4 }, 10_000, day(0))
   expect circuit.standing(day(0)).top_up == 400
 
   circuit.record(day(0), :added(401))
@@ -397,7 +397,7 @@ test "the top-up amount keeps to a chronic rate that's below the leak limit" {
 
 test "the top-up amount is the capacity under the largest limits" {
   largest = Percent.units(Int.max_value())
-  lax = Policy { ..firm, leak_limit_percent: largest, chronic_percent: largest }
+  lax = Policy { ..usual_policy, leak_limit_percent: largest, chronic_percent: largest }
   capacity = each(1, 1_000_000_000)
   expect Circuit.new(lax, capacity, day(0)).standing(day(0)).top_up == capacity
 }

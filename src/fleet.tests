@@ -1,11 +1,11 @@
 import random
 import ./events { Outcome, Test }
-import ./helpers { day }
+import ./helpers { day, usual_policy }
 import ./logbook
 
 fn two_chillers() -> Firm {
   Firm {
-    policy: helpers.firm,
+    policy: usual_policy,
     circuits: [
       Equipment { name: "north", capacity_grams: 10_000, since: day(0) },
       Equipment { name: "south", capacity_grams: 10_000, since: day(5), leak_limit_percent: 20 },
@@ -113,13 +113,13 @@ fn three_sites() -> Firm {
     leak_limit_percent: site.own_limit,
   })
 
-  Firm { policy: helpers.firm, circuits: equipment }
+  Firm { policy: usual_policy, circuits: equipment }
 }
 
 // Reads the whole log once for each day up to `last`, so it needs no sorting.
 fn read_day_by_day(log: [Entry], last: Int) -> List<Circuit> {
   var sites = Site.all.map(site => {
-    var own_policy = helpers.firm
+    var own_policy = usual_policy
     if site.own_limit is some(limit) { own_policy.leak_limit_percent = limit }
     Circuit(own_policy, site.capacity, day(site.since))
   })

@@ -1,5 +1,7 @@
 // What the tests of several modules share.
 import time
+import ./circuits { Circuit }
+import ./events { Event }
 import ./policy { Policy }
 import ./units { Date }
 
@@ -8,7 +10,7 @@ pub fn day(number: Int) -> Date {
   time.Date { year: 2026, month: 1, day: 1 }.plus_days(number) else panic("that's a date")
 }
 
-pub const firm = Policy {
+pub const usual_policy = Policy {
   leak_limit_percent: 10,
   repair_days: 30,
   follow_up_days: 10,
@@ -20,4 +22,11 @@ pub const firm = Policy {
   repeat_days: 730,
   chronic_percent: 125,
   replacement_days: 365,
+}
+
+// A circuit of 10 kg, whose limit is 1,000 g a year, after these entries.
+pub fn circuit_after(log: [(Int, Event)]) -> Circuit {
+  var circuit = Circuit(usual_policy, 10_000, day(0))
+  for (number, event) in log { circuit.record(day(number), event) }
+  circuit
 }

@@ -3,7 +3,7 @@
 import time
 import ./circuits { Ban, Circuit, Finding, Standing }
 import ./events { Event, Outcome, Test }
-import ./helpers { day, firm }
+import ./helpers { day, usual_policy }
 import ./inspections { Regime, Schedule }
 import ./policy { Policy }
 import ./repairs { Repair, Step }
@@ -408,7 +408,9 @@ fn compare(policy: Policy, capacity: Grams, life: Life) {
   }
 }
 
-test "a circuit agrees with the model after every step" (life: Life) { compare(firm, 10_000, life) }
+test "a circuit agrees with the model after every step" (life: Life) {
+  compare(usual_policy, 10_000, life)
+}
 
 // No two of these are the same, or the same as the rate's year, so none can stand in for another.
 const uneven = Policy {

@@ -1,11 +1,9 @@
 import ./circuits { Circuit }
 import ./events { Event }
-import ./helpers { day, firm }
+import ./helpers { circuit_after, day, usual_policy }
 
 fn report_on(today: Int, log: [(Int, Event)]) -> Text {
-  var circuit = Circuit(firm, 10_000, day(0))
-  for (number, event) in log { circuit.record(day(number), event) }
-  describe("north", circuit.standing(day(today)), day(today))
+  describe("north", circuit_after(log).standing(day(today)), day(today))
 }
 
 test "a neglected circuit" {
@@ -46,7 +44,7 @@ test "nothing is owed on a retired circuit" {
 }
 
 test "a name can't forge a line" {
-  standing = Circuit(firm, 1, day(0)).standing(day(0))
+  standing = Circuit(usual_policy, 1, day(0)).standing(day(0))
   expect describe("a\n  Refill\u{1b}[2J", standing, day(0)).lines().size == 8
 }
 
