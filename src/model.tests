@@ -27,6 +27,7 @@ type Model {
   policy: Policy,
   capacity: Grams,
   log: List<Line> = [],
+  // Entries are recorded on this day, and every answer is for it.
   today: Int = 0,
   // The days before today that weren't idle. The periods that a shutdown stops are counted along
   // these.
@@ -52,13 +53,13 @@ fn Model.shut_down(self, count: Int) -> Int? {
   if line.event is :shut_down { line.day } else { none }
 }
 
-fn Model.wait_until(edit self, later: Int) {
+fn Model.wait(edit self, days: Int) {
   emptied = if @is_retired() { none } else { @shut_down(@log.size) }
-  for number in @today..later {
+  for number in @today..@today + days {
     if emptied is none or emptied == number { @days_with_gas.push(number) }
   }
 
-  @today = later
+  @today += days
 }
 
 // The last day of a period that began on `start`, if the circuit has gas from today on.
@@ -89,14 +90,14 @@ fn Model.leaked(self, count: Int) -> Int {
 
 fn Model.held(self) -> Int { @leaked(@log.size) - @log.sum(line => line.net()) }
 
-fn Model.leaked_in_year(self, today: Int, from: Int = 0) -> Int {
-  too_old = @log.count(line => line.day <= today - 365)
+fn Model.leaked_in_year(self, from: Int = 0) -> Int {
+  too_old = @log.count(line => line.day <= @today - 365)
   @leaked(@log.size) - @leaked(max(too_old, from))
 }
 
-fn Model.unrepaired(self, today: Int) -> Int {
+fn Model.unrepaired(self) -> Int {
   mended = @jobs.last_where(job => job.went_over is not none and job.closed is not none)
-  @leaked_in_year(today, from: mended?.closed else 0)
+  @leaked_in_year(from: mended?.closed else 0)
 }
 
 fn Model.open_job(self) -> Job? { @jobs.first_where(job => job.closed is none) }
@@ -147,16 +148,16 @@ fn Model.repair(self) -> Repair? {
   }
 }
 
-fn Model.recent_leaks(self, today: Int) -> Int {
-  @jobs.count(job => job.went_over is some(at) and @log[at].day > today - @policy.repeat_days)
+fn Model.recent_leaks(self) -> Int {
+  @jobs.count(job => job.went_over is some(at) and @log[at].day > @today - @policy.repeat_days)
 }
 
-fn Model.ban(self, today: Int) -> Ban? {
+fn Model.ban(self) -> Ban? {
   if @is_retired() { return :retired }
-  if @replace_by is some(deadline) and deadline < today { return :replacement_overdue }
+  if @replace_by is some(deadline) and deadline < @today { return :replacement_overdue }
   repair = try @repair()
   due = if repair.next is :follow_up_test(due: date, ..) { date } else { repair.deadline }
-  if due < day(today) { :repair_overdue } else { none }
+  if due < day(@today) { :repair_overdue } else { none }
 }
 
 fn Model.schedule(self) -> Schedule {
@@ -193,36 +194,35 @@ fn Model.schedule(self) -> Schedule {
   Schedule { regime, due: day(due) }
 }
 
-fn Model.record(edit self, today: Int, event: Event) {
-  @wait_until(today)
+fn Model.record(edit self, event: Event) {
   at = @log.size
   if @shut_down(at) is not none and event is :tested(kind, :passed) and kind is not :initial {
-    @findings.push(Finding { date: day(today), lapse: :test_while_shut_down(kind) })
+    @findings.push(Finding { date: day(@today), lapse: :test_while_shut_down(kind) })
     return
   }
 
   if 2 * @held() > @capacity and event is :tested(kind, :passed) and kind is not :initial {
-    @findings.push(Finding { date: day(today), lapse: :test_while_gas_is_out(kind) })
+    @findings.push(Finding { date: day(@today), lapse: :test_while_gas_is_out(kind) })
     return
   }
 
-  ban = @ban(today)
+  ban = @ban()
   owed = @repair()?.next
-  @log.push(Line { day: today, event })
+  @log.push(Line { day: @today, event })
 
   leaked = @leaked(at + 1) - @leaked(at)
   if leaked > 0 and ban is some(why) {
-    @findings.push(Finding { date: day(today), lapse: :banned_refill(leaked, why) })
+    @findings.push(Finding { date: day(@today), lapse: :banned_refill(leaked, why) })
   }
 
   if (event is :tested(:initial, :passed) and owed is not some(:initial_test))
       or (event is :tested(:follow_up, :passed) and owed is not some(:follow_up_test(..))) {
     if event is :tested(kind, _) {
-      @findings.push(Finding { date: day(today), lapse: :test_out_of_turn(kind) })
+      @findings.push(Finding { date: day(@today), lapse: :test_out_of_turn(kind) })
     }
   }
 
-  is_over = leaked > 0 and @unrepaired(today) > @allowance(@policy.leak_limit_percent)
+  is_over = leaked > 0 and @unrepaired() > @allowance(@policy.leak_limit_percent)
   if owed is none and (is_over or event is :repaired | :tested(_, :failed)) {
     @jobs.push(Job { opened: at })
   }
@@ -236,54 +236,54 @@ fn Model.record(edit self, today: Int, event: Event) {
 
     if is_over and owed is some(:follow_up_test(due: missed, ..)) {
       is_old =
-        job.initials.all(initial => today > @end_of(@log[initial].day, @policy.follow_up_days))
+        job.initials.all(initial => @today > @end_of(@log[initial].day, @policy.follow_up_days))
       if is_old { @jobs[last].sent_back.push((at, missed)) }
     }
 
     if @next_step(job) is none { @jobs[last].closed = at }
   }
 
-  is_repeat = @recent_leaks(today) >= @policy.replace_after_leaks
-  is_chronic = @leaked_in_year(today) > @allowance(@policy.chronic_percent)
+  is_repeat = @recent_leaks() >= @policy.replace_after_leaks
+  is_chronic = @leaked_in_year() > @allowance(@policy.chronic_percent)
   if @replace_by is none and (is_repeat or is_chronic) {
-    @replace_by = today + @policy.replacement_days
+    @replace_by = @today + @policy.replacement_days
   }
 }
 
 // Whether adding this much would open a repair or set a replacement's deadline, found by trying it.
-fn Model.would_start_something(self, today: Int, grams: Grams) -> Bool {
+fn Model.would_start_something(self, grams: Grams) -> Bool {
   var tried = copy self
-  tried.record(today, :added(grams))
+  tried.record(:added(grams))
   tried.open_job() is not none or tried.replace_by != @replace_by
 }
 
 // Searches for the amount, so as to share none of the library's arithmetic.
-fn Model.top_up(self, today: Int) -> Int? {
-  if @ban(today) is not none or @open_job() is not none { return none }
+fn Model.top_up(self) -> Int? {
+  if @ban() is not none or @open_job() is not none { return none }
 
   var safe = 0, too_much = @capacity + 1
   while too_much - safe > 1 {
     middle = (safe + too_much) / 2
-    if @would_start_something(today, middle) { too_much = middle } else { safe = middle }
+    if @would_start_something(middle) { too_much = middle } else { safe = middle }
   }
 
   safe
 }
 
-fn Model.standing(self, today: Int) -> Standing {
+fn Model.standing(self) -> Standing {
   outlook: Outlook = match @replace_by {
     some(deadline) => :replace_by(day(deadline))
-    none => if @recent_leaks(today) >= @policy.plan_after_leaks { :plan_replacement } else { :keep }
+    none => if @recent_leaks() >= @policy.plan_after_leaks { :plan_replacement } else { :keep }
   }
 
   Standing {
-    ban: @ban(today),
-    leaked_in_year: @leaked_in_year(today),
-    yearly_rate: @rate(@leaked_in_year(today)),
-    unrepaired_rate: @rate(@unrepaired(today)),
+    ban: @ban(),
+    leaked_in_year: @leaked_in_year(),
+    yearly_rate: @rate(@leaked_in_year()),
+    unrepaired_rate: @rate(@unrepaired()),
     limit: @policy.leak_limit_percent,
     held: @held(),
-    top_up: @top_up(today),
+    top_up: @top_up(),
     shut_down: @shut_down(@log.size).map(since => day(since)),
     repair: @repair(),
     schedule: @schedule(),
@@ -357,36 +357,37 @@ fn Model.events_of(self, action: Action) -> List<Event> {
 }
 
 // A circuit and its model, which are given the same entries.
-type Trial { circuit: Circuit, model: Model, today: Int = 0 }
+type Trial { circuit: Circuit, model: Model }
 
 fn Trial.record(edit self, event: Event) {
+  today = day(@model.today)
   room = @model.allowance(125) - @model.held()
   if @model.is_retired() and event is not :recovered(_) | :written_off(_) {
-    expect @circuit.record(day(@today), event) fails :already_retired
+    expect @circuit.record(today, event) fails :already_retired
   } else if event is :shut_down and @model.shut_down(@model.log.size) is not none {
-    expect @circuit.record(day(@today), event) fails :already_shut_down(_)
+    expect @circuit.record(today, event) fails :already_shut_down(_)
   } else if event is :recovered(grams) and grams > room {
-    expect @circuit.record(day(@today), event) fails :more_than_it_holds(_)
+    expect @circuit.record(today, event) fails :more_than_it_holds(_)
   } else if event is :written_off(grams) and grams > @model.held() {
-    expect @circuit.record(day(@today), event) fails :more_than_is_waiting(_)
+    expect @circuit.record(today, event) fails :more_than_is_waiting(_)
   } else if event is :added(grams) and grams > @model.allowance(125) {
-    expect @circuit.record(day(@today), event) fails :too_much_at_once(_)
+    expect @circuit.record(today, event) fails :too_much_at_once(_)
   } else {
-    @circuit.record(day(@today), event)
-    @model.record(@today, event)
+    @circuit.record(today, event)
+    @model.record(event)
   }
 }
 
 fn Trial.run(edit self, actions: [Action]) {
   for action in actions {
-    if action is :wait(wait) { @today += @model.days(wait) }
+    if action is :wait(wait) { @model.wait(@model.days(wait)) }
     for event in @model.events_of(action) { @record(event) }
 
     // A wait ends on a last day, so it's the next day that shows what runs out.
     var model = copy @model
-    for asked in [@today, @today + 1] {
-      model.wait_until(asked)
-      expect @circuit.standing(day(asked)) == model.standing(asked)
+    for days in [0, 1] {
+      model.wait(days)
+      expect @circuit.standing(day(model.today)) == model.standing()
     }
   }
 }
