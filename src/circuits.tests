@@ -411,7 +411,7 @@ test "no new gas is offered once the replacement is overdue" {
   expect circuit.standing(day(368)).top_up is none
 }
 
-test "nor is its own gas, or 0 g, though putting its own gas back is no lapse" {
+test "a refused circuit isn't offered its own gas or 0 g, though putting its gas back is no lapse" {
   var emptied = leaking_on([0, 1, 2])
   emptied.record(day(368), :recovered(10_000))
   expect emptied.standing(day(368)).top_up is none

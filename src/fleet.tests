@@ -174,7 +174,10 @@ test "a survey agrees with reading the log day by day" (visits: List<Visit>) {
   compare_on_each_day(visits.map(visit => visit.entry()))
 }
 
-test "it agrees on which entry is the first that's impossible" (visits: List<Visit>, number: Day) {
+test "a survey agrees with reading day by day on the first impossible entry" (
+  visits: List<Visit>,
+  number: Day,
+) {
   var log = visits.map(visit => visit.entry())
   log.insert(
     log.size / 2,

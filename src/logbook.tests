@@ -94,63 +94,22 @@ test "a row that could be misread is rejected" {
   }
 }
 
-test "two ditto marks don't hide the entry between them" {
-  text = """
-    date,circuit,event,grams,technician
-    2026-06-01,north,added,100,Ana
-    2026-06-02,north,added,100,"
-    2026-06-03,north,added,5000,"
-    """
-  expect parse(text) fails :hides_entry(3)
+// These tests are of entries that stray quotes could hide, in a log with a spare column for notes.
+
+// What people type in the spare column. Those that aren't sound have a quote with no partner.
+table Note      | typed: Str                              | is_sound: Bool {
+  empty         | ""                                      | true
+  plain         | "Ana"                                   | true
+  doubled_quote | `"valve, 3"" pipe"`                     | true
+  comma         | `"repaired, 2026-01-03"`                | true
+  two_lines     | "\"see the visit of\n2026-01-03\""      | true
+  crlf_commas   | "\"at the flare, brazed,\r\nrepaired\"" | true
+  ditto         | `"`                                     | false
+  unclosed      | `"as before`                            | false
+  inches        | `pipe of 3"`                            | false
 }
 
-test "nor does a quote that opens in the header" {
-  expect parse(
-    "\ndate,circuit,event,grams,\"\n2026-06-01, north, added, 5,\"\n"
-  ) fails :hides_entry(2)
-}
-
-// What people type in a column of their own. Those that aren't sound have a quote with no partner.
-table Note   | typed: Str                              | is_sound: Bool {
-  empty      | ""                                      | true
-  plain      | "Ana"                                   | true
-  quoted     | `"valve, 3"" pipe"`                     | true
-  with_event | "\"at the flare, brazed,\r\nrepaired\"" | true
-  with_date  | "\"see the visit of\n2026-01-03\""      | true
-  with_both  | `"repaired, 2026-01-03"`                | true
-  ditto      | `"`                                     | false
-  unclosed   | `"as before`                            | false
-  inches     | `pipe of 3"`                            | false
-}
-
-type Column = Int where 0 <= it <= 4
-
-test "whatever is typed in a skipped column, every entry is read or the log is rejected" (
-  notes: [Note; 4],
-  column: Column,
-  is_crlf: Bool,
-) {
-  var text = ""
-  for number, note in notes {
-    var cells: List<Text> = if number == 0 {
-      ["date", "circuit", "event", "grams"]
-    } else {
-      ["{day(number)}", "north", "added", "{number}"]
-    }
-
-    cells.insert(column, note.typed)
-    text += cells.join(",") + if is_crlf { "\r\n" } else { "\n" }
-  }
-
-  logbook = parse(text) catch _ {
-    expect notes.any(note => not note.is_sound)
-    return
-  }
-
-  expect logbook.entries.map(entry => entry.event) == [:added(1), :added(2), :added(3)]
-}
-
-// How an entry's date, circuit, event and grams may be typed, rightly or wrongly.
+// How the other four cells may be typed, rightly or wrongly.
 table Spelling | typed: Str {
   plain        | "2026-03-02,north,added,100"
   with_time    | "2026-03-02 00:00:00,north,added,100"
@@ -168,79 +127,111 @@ table Ending | typed: Str {
   cr         | "\r"
 }
 
-data DittoRow { spelling: Spelling, is_ditto: Bool, ending: Ending }
+data NotedRow { cells: Text = "2026-03-01,north,added,100", note: Text, ending: Ending = :lf }
 
-test "ditto marks in one column never lose an entry, however it's spelled" (rows: [DittoRow; 3]) {
-  column = each(0..=4)
-  var names: List<Text> = ["date", "circuit", "event", "grams"]
-  names.insert(column, "technician")
-  var text = "{names.join(",")}\n"
+const header = NotedRow { cells: "date,circuit,event,grams", note: "note" }
+
+// Puts each row's note in this column, or at the end of a row that's too short for that.
+fn log_of(rows: [NotedRow], column: Size = 4) -> Text {
+  var text = ""
   for row in rows {
-    var cells = row.spelling.typed.split(',').map(cell => "{cell}")
-    cells.insert(column, if row.is_ditto { `"` } else { "Ana" })
+    var cells = row.cells.split(',').map(cell => "{cell}")
+    cells.insert(min(column, cells.size), row.note)
     text += cells.join(",") + row.ending.typed
   }
 
-  logbook = parse(text) catch _ { return }
-  expect logbook.entries.size == rows.size
+  text
 }
 
-test "nor do they lose one whose row leaves off its empty grams" {
-  column = each(0..=3)
-  ditto = each(`"`, `" `)
-  ending = each(Ending.all)
-  var names: List<Text> = ["date", "circuit", "event", "grams"]
-  var short: List<Text> = ["2026-03-02", "north", each("retired", "Retired")]
-  var whole: List<Text> = ["2026-03-03", "south", "repaired", ""]
-  names.insert(column, "technician")
-  short.insert(column, ditto)
-  whole.insert(column, `"`)
-  text = "{names.join(",")}\n{short.join(",")}{ending.typed}{whole.join(",")}\n"
+fn with_ditto(cells: Str) -> NotedRow { NotedRow { cells, note: Note.ditto.typed } }
+
+test "two ditto marks reject the log, by the line of the first" {
+  text = log_of([
+    header,
+    NotedRow { note: "Ana" },
+    with_ditto("2026-06-02,north,added,100"),
+    with_ditto("2026-06-03,north,added,5000"),
+  ])
+  expect parse(text) fails :hides_entry(3)
+}
+
+test "a quote that opens in the header and hides an entry rejects the log" {
+  text = log_of([with_ditto(header.cells), with_ditto("2026-06-01, north, added, 5")])
+  expect parse("\n{text}") fails :hides_entry(2)
+}
+
+test "ditto marks reject the log if the first is in a row that leaves off its empty grams" {
+  short = NotedRow {
+    cells: "2026-03-02,north,{each("retired", "Retired")}",
+    note: each(`"`, `" `),
+    ending: each(Ending.all),
+  }
+
+  text = log_of([header, short, with_ditto("2026-03-03,south,repaired,")], column: each(0..=3))
   expect parse(text) fails :hides_entry(2)
 }
 
-test "nor when the second mark is in that row" {
-  expect parse(
-    "date,circuit,event,grams,by\n2026-03-02,south,added,5,\"\n2026-03-03,north,retired,\"\n"
-  ) fails :hides_entry(2)
+test "ditto marks reject the log if the second is in a row that leaves off its empty grams" {
+  text =
+    log_of([header, with_ditto("2026-03-02,south,added,5"), with_ditto("2026-03-03,north,retired")])
+  expect parse(text) fails :hides_entry(2)
+}
+
+test "ditto marks in one column never lose an entry, however it's spelled" (
+  drawn: [(Spelling, Bool, Ending); 3],
+) {
+  rows = drawn.map(((spelling, is_ditto, ending)) => NotedRow {
+    cells: spelling.typed,
+    note: if is_ditto { Note.ditto.typed } else { Note.plain.typed },
+    ending,
+  })
+
+  logbook = parse(log_of([header] + rows, column: each(0..=4))) catch _ { return }
+  expect logbook.entries.size == rows.size
+}
+
+test "no note loses an entry, and only one with a stray quote rejects the log" (notes: [Note; 4]) {
+  ending = each(Ending.lf, Ending.crlf)
+  rows = List.filled_by(notes.size, number => NotedRow {
+    cells: if number == 0 { header.cells } else { "{day(number)},north,added,{number}" },
+    note: notes[number].typed,
+    ending,
+  })
+
+  logbook = parse(log_of(rows, column: each(0..=4))) catch _ {
+    expect notes.any(note => not note.is_sound)
+    return
+  }
+
+  expect logbook.entries.map(entry => entry.event) == [:added(1), :added(2), :added(3)]
+}
+
+fn log_with_quoted(note: Str) -> Text { log_of([header, NotedRow { note: "\"{note}\"" }]) }
+
+test "a quoted note rejects the log just if it has a line break and four commas" {
+  // A date and an event, in either order, don't make a note into an entry.
+  words = each("Valve,2026-02-20,repaired,see sheet,,more", "Valve,repaired,2026-02-20,,more,")
+  commas = each(0..=5)
+  note = words.split(',').list()[..commas + 1].join(",")
+  expect parse(log_with_quoted(note)).entries.map(entry => entry.event) == [:added(100)]
+
+  breaks = each(Ending.all).typed.repeat(each(1, 2))
+  for at in 1..=note.size {
+    text = log_with_quoted("{note[..at]}{breaks}{note[at..]}")
+    if commas >= 4 {
+      expect parse(text) fails :hides_entry(2)
+    } else {
+      expect parse(text).entries.map(entry => entry.event) == [:added(100)]
+    }
+  }
 }
 
 test "a real note with three commas may begin or end with a comma or a line break" {
   note = each("\nvalve, flare, drier, hose\n", "valve, flare,\ndrier,", ", valve, flare,\ndrier")
-  expect parse("date,circuit,event,grams,note\n2026-03-01,north,added,100,\"{note}\"\n").lines
-    == [2]
+  expect parse(log_with_quoted(note)).lines == [2]
 }
 
-type Phrase = date | event | words | line_break
-
-test "a quoted note rejects the log just if it has a line break and four commas" (
-  phrases: List<Phrase>,
-  ending: Ending,
-) {
-  commas = each(0..=5)
-  var note = "Valve"
-  for phrase in phrases {
-    note += match phrase {
-      :date => "|2026-02-20"
-      :event => "|repaired"
-      :words => " see sheet"
-      :line_break => ending.typed
-    }
-  }
-
-  // The commas set off its dates and events first, and any that are left go at its end.
-  for _ in 0..commas {
-    (before, after) = note.cut('|')
-    note = "{before},{after else " more"}"
-  }
-
-  text = "date,circuit,event,grams,note\n2026-03-01,north,added,100,\"{note}\"\n"
-  if phrases.has(:line_break) and commas >= 4 {
-    expect parse(text) fails :hides_entry(2)
-  } else {
-    expect parse(text).entries.map(entry => entry.event) == [:added(100)]
-  }
-}
+// The remaining tests are of empty rows, the header and damaged logs.
 
 table Blank     | typed: Str {
   nothing       | ""

@@ -428,7 +428,9 @@ const uneven = Policy {
   replacement_days: 150,
 }
 
-test "it agrees when every threshold differs, and rates have to be rounded" (life: Life) {
+test "a circuit agrees with the model when every threshold differs, and rates have to be rounded" (
+  life: Life,
+) {
   compare(uneven, each(7, 12_345, 999_999_937), life)
 }
 
@@ -437,7 +439,7 @@ type Period = Int where 1 <= it <= 1000
 type Leaks = Int where 1 <= it <= 4
 type Charge = Int where 1 <= it <= 1_000_000
 
-test "it agrees under generated policies" (
+test "a circuit agrees with the model under generated policies" (
   shares: [Hundredths; 2],
   periods: [Period; 7],
   leaks: [Leaks; 2],
