@@ -116,11 +116,19 @@ fn hides_entry(cell: Str) -> Bool {
   commas >= 4 or (commas == 3 and is_between_ditto_marks(cell))
 }
 
-// Whether each of the cell's quotes would be a whole cell itself, in a row that has others.
+const separators = ascii_set(",\r\n")
+
+// Whether the quotes around this cell could be two ditto marks in one column.
 fn is_between_ditto_marks(cell: Str) -> Bool {
   inside = cell.trim_chars(spaces).bytes
-  (inside.first(), inside.last()) is (some(','), some(',' | '\n' | '\r'))
-    | (some('\n' | '\r'), some(','))
+  after_first_mark = inside.first() else return false
+  before_second_mark = inside.last() else return false
+
+  // A ditto mark is a whole cell, so a comma or a line break is next to it.
+  are_whole_cells = separators.has(after_first_mark) and separators.has(before_second_mark)
+
+  // With no comma at either end, the first would be in the last column and the second in the first.
+  are_whole_cells and (after_first_mark == ',' or before_second_mark == ',')
 }
 
 fn event_of(row: Row, line: Size) -> Event {
