@@ -18,9 +18,9 @@
 ## Other rules
 
 ### Gas
-- Whatever is added first replaces what was recovered from that circuit, however long ago and from whichever cylinder. A write-off takes back no leakage that's already counted.
+- Whatever is added first replaces what was recovered from that circuit, however long ago and from whichever cylinder. A write-off only lowers the gas that's waiting to go back, so it's never a lapse, and takes back no leakage that's already counted.
 - A top-up is never scaled up to a year. A rate is rounded up to a hundredth of a percent, and one that equals a limit isn't over it.
-- The top-up amount is for one more `added`, after the entries of the day that's asked for. It doesn't allow for later entries in the log, or for the most that a year's additions may come to. It's only advice, so a larger top-up isn't a lapse for being larger.
+- The top-up amount is for one more `added`, after the entries of the day that's asked for. It doesn't allow for later entries in the log, or for the most that a year's additions may come to. It keeps to `chronic_percent` only until the circuit has to be replaced. It's only advice, so a larger top-up isn't a lapse for being larger.
 
 ### Repairs
 - A deadline's own day is on time. Both tests may be on one day, and late tests still close a repair.
