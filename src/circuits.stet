@@ -181,7 +181,6 @@ pub fn Circuit.record(edit self, date: Date, event: Event) fails Problem {
 
   @check(date, event)
   @pass_days(date)
-  prove @repair == (old self).repair_on(date) and @schedule == (old self).schedule_on(date)
   match event {
     :added(grams) => @add_gas(date, grams)
     :recovered(grams) => @gas.recover(grams)

@@ -54,6 +54,7 @@ pub proof fn only_own_entries_count(firm: Firm, log: [Entry], today: Date, each:
       and standing.repair is none
   }
 
+  // The sorted log has the same entries, so the second `require` holds of it too.
   fleet.sorting_keeps_entries(log)
   so_far = pick(log, order_of(log)).filter(entry => entry.date <= today)
   prove every entry in so_far { entry.circuit != each.name }
